@@ -1,0 +1,2 @@
+# handoff
+A simulated cluster that keeps museum conservation records, with hinted handoff. See SPEC.md.
