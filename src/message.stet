@@ -1,0 +1,23 @@
+// What the nodes keep, and what they say to each other.
+import ./layout { NodeId }
+
+// A record's identity is its whole value. So writing it again anywhere adds nothing, and a receipt
+// for one wording can never count for another.
+pub data Record { reference: Text, object: Text, treatment: Text }
+
+// The copy of a record that's meant for one of its owners.
+pub data Replica { record: Record, owner: NodeId }
+
+pub type Message =
+  | store(Record)   // to an owner: keep this
+  | stored(Record)  // from an owner: it's on my disk
+
+pub data Envelope { from: NodeId, to: NodeId, message: Message }
+
+// Says whether a message is a receipt, telling its reader that this owner has stored this record.
+pub spec fn is_receipt(envelope: Envelope, replica: Replica) -> Bool {
+  match envelope.message {
+    :stored(record) => record == replica.record and envelope.from == replica.owner
+    :store(_) => false
+  }
+}

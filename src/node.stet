@@ -1,0 +1,102 @@
+// The rules that each node follows. They know nothing of the network: each takes one event, changes
+// the node, and returns the messages to send.
+//
+// Every node is the *coordinator* of the records that conservators hand to it, and an *owner* of
+// those that the layout gives it.
+import ./layout { Layout, NodeId }
+import ./message { Envelope, Message, Record, Replica, is_receipt }
+
+pub type Status = provisional | confirmed
+
+pub data Disk {
+  records: Set<Record> = Set(),    // stored as an owner
+  accepted: Set<Record> = Set(),   // taken from conservators, as their coordinator
+  receipts: Set<Replica> = Set(),  // the replicas of those that their owners have stored
+  awaited: Set<Replica> = Set(),   // and the replicas that have no receipt yet
+}
+
+// What a message led to.
+pub data Reaction {
+  reply: Envelope? = none,
+  stored: Record? = none,     // a record that this owner didn't have before
+  confirmed: Record? = none,  // a record whose conservator is now told that it's confirmed
+}
+
+pub type Node { pub readonly id: NodeId, pub readonly layout: Layout, pub readonly disk: Disk }
+  // Nothing that's stored, accepted or acknowledged is ever forgotten.
+  claim every method {
+    @id == old @id and @layout == old @layout and keeps_everything(old @disk, @disk)
+  }
+
+pub spec fn keeps_everything(was: Disk, now: Disk) -> Bool {
+  (every record in was.records { now.records.has(record) })
+    and (every record in was.accepted { now.accepted.has(record) })
+    and (every replica in was.receipts { now.receipts.has(replica) })
+}
+
+pub fn Node.new(id: NodeId, layout: Layout) -> Node { Node { id, layout, disk: Disk {} } }
+
+pub fn Node.status(self, record: Record) -> Status {
+  claim (result == :confirmed) == (2 * @receipt_count(record) > @layout.owner_count)
+
+  if @receipt_count(record) > @layout.owner_count / 2 { :confirmed } else { :provisional }
+}
+
+// Counts over the owners and not over the receipts, so nobody else counts, and nobody counts twice.
+pub fn Node.receipt_count(self, record: Record) -> Int {
+  @layout.owners(record.object).count(owner => @disk.receipts.has(Replica { record, owner }))
+}
+
+// Takes a record from a conservator, and sends it to its owners.
+pub fn Node.accept(edit self, record: Record) -> List<Envelope> {
+  claim @disk.accepted.has(record)
+  claim identical(@disk.receipts, old @disk.receipts)
+  claim every envelope in result { envelope.message is :store(_) }
+
+  if not @disk.accepted.add(record) { return [] }
+  owners = @layout.owners(record.object)
+  for owner in owners { @disk.awaited.add(Replica { record, owner }) }
+  owners.map(owner => @envelope(owner, :store(record)))
+}
+
+pub fn Node.receive(edit self, envelope: Envelope) -> Reaction {
+  // A node only believes that an owner has a record if it gets a receipt that says so.
+  claim every replica in @disk.receipts {
+    (old @disk.receipts).has(replica) or is_receipt(envelope, replica)
+  }
+
+  // It only gives a receipt for what's on its own disk.
+  claim every replica: Replica {
+    if result.reply is some(reply) and is_receipt(reply, replica) {
+      replica.owner == @id and @disk.records.has(replica.record)
+    }
+  }
+
+  claim if result.confirmed is some(record) { @status(record) == :confirmed }
+
+  match envelope.message {
+    :store(record) => @store(record, envelope.from)
+    :stored(record) => Reaction {
+      confirmed: @note_receipt(Replica { record, owner: envelope.from }),
+    }
+  }
+}
+
+// A repeat is acknowledged too, since the first receipt may have been lost.
+fn Node.store(edit self, record: Record, sender: NodeId) -> Reaction {
+  if not @layout.owners(record.object).has(@id) { return Reaction {} }
+  is_new = @disk.records.add(record)
+  Reaction { reply: @envelope(sender, :stored(record)), stored: if is_new { record } else { none } }
+}
+
+// Returns the record if this is the receipt that confirms it.
+fn Node.note_receipt(edit self, replica: Replica) -> Record? {
+  was = @status(replica.record)
+  if not @disk.awaited.swap_remove(replica) { return none }
+  @disk.receipts.add(replica)
+  if was == :provisional and @status(replica.record) == :confirmed { replica.record } else { none }
+}
+
+fn Node.envelope(self, to: NodeId, take message: Message) -> Envelope {
+  Envelope { from: @id, to, message }
+}
