@@ -22,7 +22,17 @@ pub data Reaction {
   confirmed: Record? = none,  // a record whose conservator is now told that it's confirmed
 }
 
-pub type Node { pub readonly id: NodeId, pub readonly layout: Layout, pub readonly disk: Disk }
+// How far a coordinator has got with an owner that hasn't answered.
+type Chase = waiting
+
+// A node writes to its disk before it sends anything, so a crash in the middle of a rule looks just
+// like a crash after it, with the messages lost.
+pub type Node {
+  pub readonly id: NodeId,
+  pub readonly layout: Layout,
+  pub readonly disk: Disk,
+  chases: Map<Replica, Chase> = Map(),  // only in memory
+}
   // Nothing that's stored, accepted or acknowledged is ever forgotten.
   claim every method {
     @id == old @id and @layout == old @layout and keeps_everything(old @disk, @disk)
@@ -59,6 +69,33 @@ pub fn Node.accept(edit self, record: Record) -> List<Envelope> {
   owners.map(owner => @envelope(owner, :store(record)))
 }
 
+// Is called at a fixed interval, and sends again whatever hasn't been acknowledged.
+pub fn Node.retry(edit self) -> List<Envelope> {
+  claim identical(@disk, old @disk)
+  claim every envelope in result { envelope.message is :store(_) }
+
+  var outgoing = List<Envelope>()
+  for replica in @disk.awaited {
+    // It may only just have been sent, so the owner gets one full interval to answer.
+    if @chases.has(replica) {
+      outgoing.push(@envelope(replica.owner, :store(replica.record)))
+    }
+
+    @chases[replica] = :waiting
+  }
+
+  outgoing
+}
+
+pub fn Node.has_work(self) -> Bool { not @disk.awaited.is_empty() }
+
+// Loses all that's in memory. The disk alone says what's left to do after a restart.
+pub fn Node.crash(edit self) {
+  claim identical(@disk, old @disk)
+
+  @chases.clear()
+}
+
 pub fn Node.receive(edit self, envelope: Envelope) -> Reaction {
   // A node only believes that an owner has a record if it gets a receipt that says so.
   claim every replica in @disk.receipts {
@@ -93,6 +130,7 @@ fn Node.store(edit self, record: Record, sender: NodeId) -> Reaction {
 fn Node.note_receipt(edit self, replica: Replica) -> Record? {
   was = @status(replica.record)
   if not @disk.awaited.swap_remove(replica) { return none }
+  _ = @chases.swap_remove(replica)
   @disk.receipts.add(replica)
   if was == :provisional and @status(replica.record) == :confirmed { replica.record } else { none }
 }

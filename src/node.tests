@@ -50,3 +50,30 @@ test "repeats, strangers and other wordings don't count" {
   _ = node.hear(1, :stored(Record { ..cleaning, treatment: "Waxed the glaze" }))
   expect node.receipt_count(cleaning) == 1 and node.status(cleaning) == :provisional
 }
+
+// Returns the nodes that a retry sends the record to as its owners.
+fn Node.retried_owners(edit self) -> List<NodeId> {
+  @retry().filter(sent => sent.message == :store(cleaning)).map(sent => sent.to).sorted()
+}
+
+test "silent owners are tried until they answer, even once the record is confirmed" {
+  var node = coordinator()
+  expect node.retry().is_empty()
+  expect node.retried_owners() == [0, 1, 2]
+  for owner in [0, 2] { _ = node.hear(owner, :stored(cleaning)) }
+  expect node.retried_owners() == [1] and node.has_work()
+  _ = node.hear(1, :stored(cleaning))
+  expect node.retry().is_empty() and not node.has_work()
+}
+
+test "after a crash, a coordinator carries on from its disk" {
+  var node = coordinator()
+  _ = node.hear(0, :stored(cleaning))
+  _ = node.retry()
+  node.crash()
+  expect node.retry().is_empty()
+  expect node.retried_owners() == [1, 2]
+  expect node.hear(2, :stored(cleaning)).confirmed == cleaning
+  node.crash()
+  expect node.status(cleaning) == :confirmed
+}
