@@ -9,8 +9,11 @@ pub data Record { reference: Text, object: Text, treatment: Text }
 pub data Replica { record: Record, owner: NodeId }
 
 pub type Message =
-  | store(Record)   // to an owner: keep this
-  | stored(Record)  // from an owner: it's on my disk
+  | store(Record)         // to an owner: keep this
+  | stored(Record)        // from an owner: it's on my disk
+  | hold(Replica)         // to a fallback: keep this until its owner has it
+  | held(Replica)         // from a fallback: it's on my disk, with its hint
+  | handed_over(Replica)  // from a fallback: its owner has sent me a receipt
 
 pub data Envelope { from: NodeId, to: NodeId, message: Message }
 
@@ -18,6 +21,14 @@ pub data Envelope { from: NodeId, to: NodeId, message: Message }
 pub spec fn is_receipt(envelope: Envelope, replica: Replica) -> Bool {
   match envelope.message {
     :stored(record) => record == replica.record and envelope.from == replica.owner
-    :store(_) => false
+    :handed_over(delivered) => delivered == replica
+    :store(_) | :hold(_) | :held(_) => false
   }
+}
+
+// Says whether a message is a receipt that comes from the owner itself.
+pub spec fn is_owners_receipt(envelope: Envelope, replica: Replica) -> Bool {
+  envelope.from == replica.owner
+    and envelope.message is :stored(record)
+    and record == replica.record
 }

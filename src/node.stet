@@ -1,10 +1,10 @@
 // The rules that each node follows. They know nothing of the network: each takes one event, changes
 // the node, and returns the messages to send.
 //
-// Every node is the *coordinator* of the records that conservators hand to it, and an *owner* of
-// those that the layout gives it.
+// Every node is the *coordinator* of the records that conservators hand to it, an *owner* of those
+// that the layout gives it, and a possible *fallback* for all the others.
 import ./layout { Layout, NodeId }
-import ./message { Envelope, Message, Record, Replica, is_receipt }
+import ./message { Envelope, Message, Record, Replica, is_owners_receipt, is_receipt }
 
 pub type Status = provisional | confirmed
 
@@ -13,17 +13,25 @@ pub data Disk {
   accepted: Set<Record> = Set(),   // taken from conservators, as their coordinator
   receipts: Set<Replica> = Set(),  // the replicas of those that their owners have stored
   awaited: Set<Replica> = Set(),   // and the replicas that have no receipt yet
+
+  // The copies that are kept as a fallback, each with the coordinator that last asked for that.
+  hints: Map<Replica, NodeId> = Map(),
 }
 
 // What a message led to.
 pub data Reaction {
   reply: Envelope? = none,
   stored: Record? = none,     // a record that this owner didn't have before
+  holding: Replica? = none,   // a copy that this fallback didn't have before
+  released: Replica? = none,  // a copy that this fallback has handed over, and no longer keeps
   confirmed: Record? = none,  // a record whose conservator is now told that it's confirmed
 }
 
 // How far a coordinator has got with an owner that hasn't answered.
-type Chase = waiting
+type Chase =
+  | waiting        // for the owner alone
+  | asked(NodeId)  // this fallback, which hasn't answered since
+  | held_by(NodeId)
 
 // A node writes to its disk before it sends anything, so a crash in the middle of a rule looks just
 // like a crash after it, with the messages lost.
@@ -37,6 +45,9 @@ pub type Node {
   claim every method {
     @id == old @id and @layout == old @layout and keeps_everything(old @disk, @disk)
   }
+
+  // Only a message can change the hints. No crash, timer or new record does.
+  claim every method except [receive, hold, release] { identical(@disk.hints, old @disk.hints) }
 
 pub spec fn keeps_everything(was: Disk, now: Disk) -> Bool {
   (every record in was.records { now.records.has(record) })
@@ -72,22 +83,49 @@ pub fn Node.accept(edit self, record: Record) -> List<Envelope> {
 // Is called at a fixed interval, and sends again whatever hasn't been acknowledged.
 pub fn Node.retry(edit self) -> List<Envelope> {
   claim identical(@disk, old @disk)
-  claim every envelope in result { envelope.message is :store(_) }
+  claim every envelope in result { envelope.message is :store(_) | :hold(_) }
+
+  // A fallback never gives up on an owner.
+  claim every replica, _ in @disk.hints {
+    any sent in result {
+      sent.to == replica.owner and sent.message == :store(replica.record)
+    }
+  }
 
   var outgoing = List<Envelope>()
   for replica in @disk.awaited {
     // It may only just have been sent, so the owner gets one full interval to answer.
-    if @chases.has(replica) {
-      outgoing.push(@envelope(replica.owner, :store(replica.record)))
+    chase = @chases.get(replica) else {
+      @chases[replica] = :waiting
+      continue
     }
 
-    @chases[replica] = :waiting
+    // The owner is still tried directly, in case no fallback can reach it.
+    outgoing.push(@envelope(replica.owner, :store(replica.record)))
+    if @next_fallback(replica.record, chase) is some(fallback) {
+      outgoing.push(@envelope(fallback, :hold(replica)))
+      @chases[replica] = :asked(fallback)
+    }
   }
 
-  outgoing
+  outgoing + @disk.hints.keys().map(replica => @envelope(replica.owner, :store(replica.record)))
 }
 
-pub fn Node.has_work(self) -> Bool { not @disk.awaited.is_empty() }
+// Stays with a fallback that answers, and moves on from one that doesn't. Asking again is how a
+// coordinator recovers a `handed_over` that was lost. It never asks itself, as it has the record.
+fn Node.next_fallback(self, record: Record, chase: Chase) -> NodeId? {
+  fallbacks = @layout.fallbacks(record.object).filter(fallback => fallback != @id)
+  match chase {
+    :waiting => fallbacks.first()
+    :held_by(fallback) => fallback
+    :asked(silent) => {
+      at = fallbacks.find(silent) else panic("only a fallback is asked to hold a copy")
+      fallbacks[(at + 1) % fallbacks.size]
+    }
+  }
+}
+
+pub fn Node.has_work(self) -> Bool { not (@disk.awaited.is_empty() and @disk.hints.is_empty()) }
 
 // Loses all that's in memory. The disk alone says what's left to do after a restart.
 pub fn Node.crash(edit self) {
@@ -102,20 +140,41 @@ pub fn Node.receive(edit self, envelope: Envelope) -> Reaction {
     (old @disk.receipts).has(replica) or is_receipt(envelope, replica)
   }
 
-  // It only gives a receipt for what's on its own disk.
+  // It only gives a receipt for what's on its own disk, or passes on one from the owner.
   claim every replica: Replica {
     if result.reply is some(reply) and is_receipt(reply, replica) {
-      replica.owner == @id and @disk.records.has(replica.record)
+      (replica.owner == @id and @disk.records.has(replica.record))
+        or is_owners_receipt(envelope, replica)
     }
+  }
+
+  // A fallback keeps its copy and hint until the intended owner acknowledges them, and no longer.
+  claim every replica, _ in old @disk.hints {
+    @disk.hints.has(replica) == not is_owners_receipt(envelope, replica)
+  }
+
+  claim if result.reply is some(reply) and reply.message is :held(replica) {
+    @disk.hints.has(replica)
   }
 
   claim if result.confirmed is some(record) { @status(record) == :confirmed }
 
   match envelope.message {
     :store(record) => @store(record, envelope.from)
-    :stored(record) => Reaction {
-      confirmed: @note_receipt(Replica { record, owner: envelope.from }),
+    :stored(record) => {
+      replica = Replica { record, owner: envelope.from }
+      confirmed = @note_receipt(replica)
+      Reaction { ..@release(replica), confirmed }
     }
+    :hold(replica) => @hold(replica, envelope.from)
+    :held(replica) => {
+      if @chases.get(replica) == :asked(envelope.from) {
+        @chases[replica] = :held_by(envelope.from)
+      }
+
+      Reaction {}
+    }
+    :handed_over(replica) => Reaction { confirmed: @note_receipt(replica) }
   }
 }
 
@@ -124,6 +183,24 @@ fn Node.store(edit self, record: Record, sender: NodeId) -> Reaction {
   if not @layout.owners(record.object).has(@id) { return Reaction {} }
   is_new = @disk.records.add(record)
   Reaction { reply: @envelope(sender, :stored(record)), stored: if is_new { record } else { none } }
+}
+
+// Refuses a hint that names a node that isn't an owner, since nobody would ever acknowledge it.
+fn Node.hold(edit self, replica: Replica, coordinator: NodeId) -> Reaction {
+  owners = @layout.owners(replica.record.object)
+  if owners.has(@id) or not owners.has(replica.owner) { return Reaction {} }
+  is_new = not @disk.hints.has(replica)
+  @disk.hints[replica] = coordinator
+  Reaction {
+    reply: @envelope(coordinator, :held(replica)),
+    holding: if is_new { replica } else { none },
+  }
+}
+
+// Passes the owner's receipt on, since the coordinator may not be able to reach the owner itself.
+fn Node.release(edit self, replica: Replica) -> Reaction {
+  coordinator = @disk.hints.swap_remove(replica) else return Reaction {}
+  Reaction { reply: @envelope(coordinator, :handed_over(replica)), released: replica }
 }
 
 // Returns the record if this is the receipt that confirms it.

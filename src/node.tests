@@ -1,4 +1,4 @@
-// The object "a" is owned by the first nodes of the ring, so here by 0, 1 and 2.
+// On a ring of 5 or 10 nodes, the owners of the object "a" start at node 0.
 const five_nodes = Layout { node_count: 5, owner_count: 3 }
 const cleaning = Record { reference: "T1", object: "a", treatment: "Cleaned the glaze" }
 
@@ -76,4 +76,91 @@ test "after a crash, a coordinator carries on from its disk" {
   expect node.hear(2, :stored(cleaning)).confirmed == cleaning
   node.crash()
   expect node.status(cleaning) == :confirmed
+}
+
+const for_owner_1 = Replica { record: cleaning, owner: 1 }
+
+// Returns the fallbacks that a retry asks to hold owner 1's copy.
+fn Node.asked_fallbacks(edit self) -> List<NodeId> {
+  @retry().filter(sent => sent.message == :hold(for_owner_1)).map(sent => sent.to)
+}
+
+// Returns node 3, just after node 4 has asked it to hold owner 1's copy.
+fn fallback() -> Node {
+  var node = Node.new(3, five_nodes)
+  _ = node.hear(4, :hold(for_owner_1))
+  node
+}
+
+test "a coordinator tries the other fallbacks in turn, and stays with one that answers" {
+  var node = coordinator(Layout { node_count: 10, owner_count: 3 })
+  expect node.asked_fallbacks().is_empty()
+  for expected in [3, 5, 6, 7, 8, 9, 3, 5] { expect node.asked_fallbacks() == [expected] }
+  _ = node.hear(5, :held(for_owner_1))
+  expect node.asked_fallbacks() == [5]
+  expect node.asked_fallbacks() == [6]
+}
+
+test "with no fallback to ask, a coordinator just tries the owners" {
+  var node = coordinator(Layout { node_count: 5, owner_count: each(4, 5) })
+  _ = node.retry()
+  expect node.retry().map(sent => sent.message)
+    == List.filled(node.layout.owner_count, Message.store(cleaning))
+}
+
+test "copies on fallbacks don't count until their owners have them" {
+  var node = coordinator()
+  _ = node.hear(0, :stored(cleaning))
+  for _ in 0..2 { _ = node.retry() }
+  for owner in [1, 2] { _ = node.hear(3, :held(Replica { record: cleaning, owner })) }
+  expect node.status(cleaning) == :provisional
+  expect node.hear(3, :handed_over(for_owner_1)).confirmed == cleaning
+}
+
+test "an owner counts once, though it answers both directly and through a fallback" {
+  var node = coordinator()
+  _ = node.hear(1, :stored(cleaning))
+  _ = node.hear(3, :handed_over(for_owner_1))
+  expect node.receipt_count(cleaning) == 1
+}
+
+test "a fallback keeps one copy, apart from its own records" {
+  var node = Node.new(3, five_nodes)
+  reply = Envelope { from: 3, to: 4, message: :held(for_owner_1) }
+  expect node.hear(4, :hold(for_owner_1)) == Reaction { reply, holding: for_owner_1 }
+  expect node.hear(4, :hold(for_owner_1)) == Reaction { reply }
+  expect node.disk == Disk { hints: Map.of_pairs([(for_owner_1, 4)]) }
+}
+
+test "an owner isn't a fallback, and a hint has to name an owner" {
+  (id, owner) = each((0, 1), (3, 4))
+  var node = Node.new(id, five_nodes)
+  expect node.hear(4, :hold(Replica { record: cleaning, owner })) == Reaction {}
+  expect not node.has_work()
+}
+
+test "a hint outlasts crashes, retries and everyone else's receipts" {
+  var node = fallback()
+  for _ in 0..3 {
+    node.crash()
+    _ = node.hear(0, :stored(cleaning))
+    _ = node.hear(4, :handed_over(for_owner_1))
+    _ = node.hear(1, :stored(Record { ..cleaning, reference: "T2" }))
+    expect node.retried_owners() == [1] and node.has_work()
+  }
+}
+
+test "the owner's receipt ends a hint, and is passed on to the coordinator" {
+  var node = fallback()
+  reply = Envelope { from: 3, to: 4, message: :handed_over(for_owner_1) }
+  expect node.hear(1, :stored(cleaning)) == Reaction { reply, released: for_owner_1 }
+  expect node.hear(1, :stored(cleaning)) == Reaction {} and not node.has_work()
+}
+
+test "one receipt serves a node that's both coordinator and fallback" {
+  var node = fallback()
+  _ = node.accept(cleaning)
+  _ = node.hear(0, :stored(cleaning))
+  reaction = node.hear(1, :stored(cleaning))
+  expect reaction.confirmed == cleaning and reaction.released == for_owner_1
 }
