@@ -1,0 +1,93 @@
+// A network that loses, delays and repeats messages, but never invents or alters one.
+import random
+import ./layout { NodeId }
+import ./message { Envelope }
+
+pub type Percent = Int where 0 <= it <= 100
+pub type Delay = u16 where it >= 1
+
+pub data Weather {
+  loss: Percent = 0,
+  repeat: Percent = 0,
+  max_delay: Delay = 1,  // in ticks. Each message draws its own, so they overtake each other.
+}
+
+pub data Traffic { sent: Int = 0, lost: Int = 0, repeated: Int = 0 }
+
+// `order` breaks ties, so that a seed always gives the same run.
+type Packet { due: Int, order: Int, envelope: Envelope }
+
+pub type Network {
+  rng: random.Rng,
+  weather: Weather = Weather {},
+  cuts: Set<(NodeId, NodeId)> = Set(),
+  packets: Heap<Packet> = Heap(),
+  pub readonly traffic: Traffic = Traffic {},
+}
+
+pub spec fn Network.carries(self, envelope: Envelope) -> Bool {
+  any packet in @packets.items() { packet.envelope == envelope }
+}
+
+pub fn Network.new(seed: Int) -> Network { Network { rng: random.new(seed) } }
+
+pub fn Network.set_weather(edit self, weather: Weather) { @weather = weather }
+
+// Nothing passes between the two nodes, in either direction, until the link is mended.
+pub fn Network.cut(edit self, a: NodeId, b: NodeId) { @cuts.add(link(a, b)) }
+
+pub fn Network.mend(edit self, a: NodeId, b: NodeId) { @cuts.swap_remove(link(a, b)) }
+
+pub fn Network.end_faults(edit self) {
+  @weather = Weather {}
+  @cuts.clear()
+}
+
+pub fn Network.send(edit self, envelope: Envelope, now: Int) {
+  claim every other: Envelope {
+    if @carries(other) { other == envelope or (old self).carries(other) }
+  }
+
+  @traffic.sent += 1
+
+  // What a node sends to itself never leaves it, so the weather doesn't apply.
+  weather = if envelope.from == envelope.to { Weather {} } else { @weather }
+  if @rng.below(100) < weather.loss {
+    @traffic.lost += 1
+    return
+  }
+
+  @enqueue(envelope, now, weather)
+  if @rng.below(100) < weather.repeat {
+    @traffic.repeated += 1
+    @enqueue(envelope, now, weather)
+  }
+}
+
+fn Network.enqueue(edit self, envelope: Envelope, now: Int, weather: Weather) {
+  due = now + @rng.between(1, weather.max_delay)
+  @packets.push(Packet { due, order: @traffic.sent, envelope }, arrives_first)
+}
+
+// Returns the tick at which the next message is due, or none if nothing is in flight.
+pub fn Network.next_due(self) -> Int? { @packets.peek()?.due }
+
+// Removes the next message, and returns it unless it's lost to a cut link or a node that's down.
+pub fn Network.arrive(edit self, down: Set<NodeId>) -> Envelope? {
+  claim if result is some(envelope) { (old self).carries(envelope) and not down.has(envelope.to) }
+  claim every other: Envelope {
+    if @carries(other) { (old self).carries(other) }
+  }
+
+  Packet { envelope, .. } = try @packets.pop(arrives_first)
+  if down.has(envelope.to) or @cuts.has(link(envelope.from, envelope.to)) {
+    @traffic.lost += 1
+    return none
+  }
+
+  envelope
+}
+
+fn link(a: NodeId, b: NodeId) -> (NodeId, NodeId) { (min(a, b), max(a, b)) }
+
+fn arrives_first(a: Packet, b: Packet) -> Bool { (a.due, a.order) < (b.due, b.order) }
