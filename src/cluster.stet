@@ -1,0 +1,146 @@
+// Joins the nodes to the network and a clock, and states the rules that span several nodes.
+import ./layout { Layout, NodeId }
+import ./message { Envelope, Record, Replica, is_receipt }
+import ./network { Network, Weather }
+import ./node { Node, Reaction, Status, keeps_everything }
+
+const retry_interval = 20  // ticks
+
+// A change to the world around the nodes.
+pub type Upset =
+  | crash(NodeId)
+  | restart(NodeId)
+  | cut(NodeId, NodeId)
+  | mend(NodeId, NodeId)
+  | weather(Weather)
+  | end_faults
+
+pub type Event = delivered(Envelope, Reaction) | lost | retried
+
+pub data NodeIsDown {}
+
+pub type Cluster {
+  pub readonly layout: Layout,
+  pub readonly nodes: List<Node>,
+  pub readonly network: Network,
+  pub readonly down: Set<NodeId> = Set(),
+  pub readonly now: Int = 0,
+  next_retry: Int = retry_interval,
+}
+  claim @nodes.size == @layout.node_count
+  claim every id, node in @nodes { node.id == id and node.layout == @layout }
+
+  // Every receipt tells the truth, whether it's on a disk or still in flight.
+  claim every node in @nodes {
+    every replica in node.disk.receipts { is_stored(@nodes, replica) }
+  }
+
+  claim every envelope: Envelope {
+    if @network.carries(envelope) { is_truthful(@nodes, envelope) }
+  }
+
+  // No disk forgets anything, except for a hint whose owner now has the record.
+  claim every method {
+    @layout == old @layout and every id, was in old @nodes {
+      keeps_everything(was.disk, @nodes[id].disk) and every replica, _ in was.disk.hints {
+        @nodes[id].disk.hints.has(replica) or is_stored(@nodes, replica)
+      }
+    }
+  }
+
+// Says whether the record is really on that owner's disk, whatever any node believes.
+pub spec fn is_stored(nodes: [Node], replica: Replica) -> Bool {
+  replica.owner < nodes.size and nodes[replica.owner].disk.records.has(replica.record)
+}
+
+pub spec fn is_truthful(nodes: [Node], envelope: Envelope) -> Bool {
+  every replica: Replica {
+    if is_receipt(envelope, replica) { is_stored(nodes, replica) }
+  }
+}
+
+pub spec fn Cluster.majority_has_stored(self, record: Record) -> Bool {
+  holders =
+    @layout.owners(record.object).count(owner => is_stored(@nodes, Replica { record, owner }))
+  2 * holders > @layout.owner_count
+}
+
+pub fn Cluster.new(layout: Layout, seed: Int) -> Cluster {
+  nodes = List.filled_by(layout.node_count, id => Node.new(id, layout))
+  Cluster { layout, nodes, network: Network.new(seed) }
+}
+
+// Returns what the conservator who handed the record to this coordinator has been told.
+pub fn Cluster.status(self, coordinator: NodeId, record: Record) -> Status {
+  claim if result == :confirmed { @majority_has_stored(record) }
+
+  @nodes[coordinator].status(record)
+}
+
+pub fn Cluster.write(edit self, coordinator: NodeId, record: Record) {
+  claim fails == (old @down).has(coordinator)
+  claim if succeeds { @nodes[coordinator].disk.accepted.has(record) }
+
+  if @down.has(coordinator) { fail NodeIsDown {} }
+  send_all(edit @network, @nodes[coordinator].accept(record), @now)
+}
+
+pub fn Cluster.apply(edit self, upset: Upset) {
+  match upset {
+    :crash(id) => {
+      @nodes[id].crash()
+      @down.add(id)
+    }
+    :restart(id) => @down.swap_remove(id)
+    :cut(a, b) => @network.cut(a, b)
+    :mend(a, b) => @network.mend(a, b)
+    :weather(weather) => @network.set_weather(weather)
+    :end_faults => {
+      @down.clear()
+      @network.end_faults()
+    }
+  }
+}
+
+// Moves the clock to the next event and runs it. If there's none by `deadline`, stops there.
+pub fn Cluster.step(edit self, deadline: Int = Int.max_value()) -> Event? {
+  require deadline >= @now
+  claim if result is some(:delivered(_, reaction)) and reaction.confirmed is some(record) {
+    @majority_has_stored(record)
+  }
+
+  if @network.next_due() is some(due) and due <= min(@next_retry, deadline) {
+    @now = due
+    return @deliver()
+  }
+
+  @now = min(@next_retry, deadline)
+  if @now < @next_retry { return none }
+  @next_retry += retry_interval
+  for id in 0..@nodes.size { @retry(id) }
+  :retried
+}
+
+// Says whether every record has reached all of its owners, with nothing left to send or deliver.
+pub fn Cluster.is_settled(self) -> Bool {
+  @network.next_due() is none and not @nodes.any(node => node.has_work())
+}
+
+fn Cluster.deliver(edit self) -> Event {
+  envelope = @network.arrive(@down) else return :lost
+  reaction = @nodes[envelope.to].receive(envelope)
+  if reaction.reply is some(reply) { @network.send(reply, @now) }
+  :delivered(envelope, reaction)
+}
+
+fn Cluster.retry(edit self, id: NodeId) {
+  if not @down.has(id) { send_all(edit @network, @nodes[id].retry(), @now) }
+}
+
+fn send_all(edit network: Network, envelopes: [Envelope], now: Int) {
+  claim every envelope: Envelope {
+    if network.carries(envelope) { envelopes.has(envelope) or (old network).carries(envelope) }
+  }
+
+  for envelope in envelopes { network.send(envelope, now) }
+}
