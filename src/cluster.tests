@@ -1,3 +1,5 @@
+import ./network { Percent }
+
 // The object "a" is owned by nodes 0, 1 and 2, and its fallbacks are 3 and 4.
 const five_nodes = Layout { node_count: 5, owner_count: 3 }
 const cleaning = Record { reference: "T1", object: "a", treatment: "Cleaned the glaze" }
@@ -60,4 +62,132 @@ test "a fallback that has crashed still delivers, with the coordinator gone" {
 test "a coordinator that can reach no owner gets its receipts through a fallback" {
   cluster = written_after([:cut(4, 0), :cut(4, 1), :cut(4, 2)])
   expect cluster.status(4, cleaning) == :confirmed and cluster.is_settled()
+}
+
+// Watches a run from outside, and tests the spec's rules on the disks after every event. It doesn't
+// use the nodes' receipts, or their idea of a majority.
+type Auditor {
+  cluster: Cluster,
+  written: Set<(NodeId, Record)> = Set(),
+  confirmed: Set<(NodeId, Record)> = Set(),
+  stored: Set<Replica> = Set(),
+  hints: Set<(NodeId, Replica)> = Set(),
+}
+
+fn Auditor.step(edit self, deadline: Int) -> Bool {
+  event = @cluster.step(deadline) else return false
+  if event is :delivered(envelope, reaction) {
+    expect not @cluster.down.has(envelope.to)
+
+    // Nothing is announced twice.
+    if reaction.stored is some(record) {
+      expect @stored.add(Replica { record, owner: envelope.to })
+    }
+
+    if reaction.confirmed is some(record) { expect @confirmed.add((envelope.to, record)) }
+    if reaction.holding is some(replica) { expect @hints.add((envelope.to, replica)) }
+
+    if envelope.message is :stored(record) {
+      @hints.swap_remove((envelope.to, Replica { record, owner: envelope.from }))
+    }
+  }
+
+  @check()
+  true
+}
+
+fn Auditor.check(self) {
+  nodes = @cluster.nodes[..]
+  expect nodes.sum(node => node.disk.records.size) == @stored.size
+  for replica in @stored { expect nodes[replica.owner].disk.records.has(replica.record) }
+  expect nodes.sum(node => node.disk.hints.size) == @hints.size
+  for (fallback, replica) in @hints { expect nodes[fallback].disk.hints.has(replica) }
+
+  for (coordinator, record) in @written {
+    is_confirmed = @cluster.status(coordinator, record) == :confirmed
+    expect is_confirmed == @confirmed.has((coordinator, record))
+    owners = Set.of(@cluster.layout.owners(record.object))
+    holders = Set.of(@cluster.holders(record))
+    expect owners.has_all(holders)
+    if is_confirmed { expect holders.size > owners.difference(holders).size }
+  }
+}
+
+fn Auditor.end_faults_and_check(edit self) {
+  @cluster.apply(:end_faults)
+
+  // This allows for the slowest message, and then a few rounds of retries.
+  deadline = @cluster.now + 200
+  while @step(deadline) {}
+  expect @cluster.is_settled() and @confirmed == @written and @hints.is_empty()
+  for (_, record) in @written {
+    expect @cluster.holders(record) == @cluster.layout.owners(record.object).sorted()
+  }
+}
+
+// These are small, so that actions often meet on one node or one record.
+type Few = Int where 0 <= it <= 5
+type Ticks = Int where 1 <= it <= 90
+
+type Action =
+  | write(coordinator: Few, number: Few)
+  | crash(Few)
+  | restart(Few)
+  | cut(Few, Few)
+  | mend(Few, Few)
+  | weather(loss: Percent, repeat: Percent, max_delay: Ticks)
+
+fn Auditor.act(edit self, action: Action) {
+  size = @cluster.layout.node_count
+  match action {
+    :write(coordinator, number) => {
+      record = Record { ..cleaning, reference: "T{number % 4}", object: "vase-{number % 3}" }
+      @cluster.write(coordinator % size, record) catch NodeIsDown {} { return }
+      @written.add((coordinator % size, record))
+    }
+    :crash(id) => @cluster.apply(:crash(id % size))
+    :restart(id) => @cluster.apply(:restart(id % size))
+    :cut(a, b) => @cluster.apply(:cut(a % size, b % size))
+    :mend(a, b) => @cluster.apply(:mend(a % size, b % size))
+    :weather(loss, repeat, max_delay) => {
+      @cluster.apply(:weather(Weather { loss, repeat, max_delay: u16(max_delay) }))
+    }
+  }
+
+  @check()
+}
+
+test "the rules hold through any faults, and everything is confirmed once they end" (
+  owners: Few,
+  others: Few,
+  seed: Int,
+  actions: List<(Action, Ticks?)>,
+) {
+  layout = Layout { node_count: owners + 1 + others, owner_count: owners + 1 }
+  var auditor = Auditor { cluster: Cluster.new(layout, seed) }
+  for (action, pause) in actions {
+    auditor.act(action)
+    deadline = auditor.cluster.now + (pause else 0)
+    while auditor.step(deadline) {}
+  }
+
+  auditor.end_faults_and_check()
+}
+
+test "every node writes the same records at once, while each set of nodes crashes" {
+  crashed = each(0..32)
+  var auditor = Auditor { cluster: Cluster.new(five_nodes, crashed) }
+  auditor.act(:weather(30, 30, 50))
+  for coordinator in 0..5 {
+    for number in 0..3 { auditor.act(:write(coordinator, number)) }
+  }
+
+  while auditor.step(15) {}
+  for id in 0..5 {
+    if ((crashed >> id) & 1) == 1 { auditor.act(:crash(id)) }
+  }
+
+  while auditor.step(200) {}
+  auditor.end_faults_and_check()
+  expect auditor.stored.size == 9
 }
