@@ -1,0 +1,103 @@
+// Reads a script, which says what happens to the cluster, with one step on each line.
+import ./cluster { Upset }
+import ./layout { Layout, NodeId }
+import ./message { Record }
+import ./network { Delay, Percent, Weather }
+
+pub type Step =
+  | write(coordinator: NodeId, Record)
+  | upset(Upset)
+  | wait(ticks: u32)
+  | recover
+  | status
+  | disks
+
+pub table Problem | message: LogLine {
+  not_utf8        | "the line isn't UTF-8"
+  unknown_step    | "expected write, crash, restart, cut, mend, weather, wait, recover, status or disks"
+  no_such_node    | "expected a node's number, from 0 to one less than --nodes"
+  same_node       | "a link needs two different nodes"
+  bad_write       | "expected write NODE REFERENCE OBJECT TREATMENT"
+  reference_taken | "an earlier line uses this reference for a different treatment"
+  bad_weather     | "expected a loss and a repeat rate from 0 to 100, and a delay from 1 to 65535"
+  bad_ticks       | "expected a number of ticks, from 0 to 4294967295"
+  extra_words     | "there are too many words for this step"
+}
+
+pub data BadLine { number: Int, problem: Problem }
+
+pub fn parse(source: [u8], layout: Layout) -> List<Step> {
+  var steps = List<Step>(), by_reference = Map<Text, Record>(), number = 0
+  for bytes in source.split('\n') {
+    number += 1
+    line = bytes.trim().utf8() else fail BadLine { number, problem: :not_utf8 }
+    if line.is_empty() or line.starts_with("#") { continue }
+    step = parse_step(line, layout) catch problem { fail BadLine { number, problem } }
+    if step is :write(_, record)
+        and by_reference.get_or_insert(record.reference, record) != record {
+      fail BadLine { number, problem: :reference_taken }
+    }
+
+    steps.push(step)
+  }
+
+  steps
+}
+
+fn parse_step(line: Str, layout: Layout) -> Step {
+  var words = Words { left: line.words().list().reversed(), node_count: layout.node_count }
+  step: Step = match words.left.pop() else "" {
+    "write" => :write(words.node(), words.record())
+    "crash" => :upset(:crash(words.node()))
+    "restart" => :upset(:restart(words.node()))
+    "cut" => {
+      (a, b) = words.link()
+      :upset(:cut(a, b))
+    }
+    "mend" => {
+      (a, b) = words.link()
+      :upset(:mend(a, b))
+    }
+    "weather" => :upset(:weather(words.weather() else fail Problem.bad_weather))
+    "wait" => :wait(words.ticks() else fail Problem.bad_ticks)
+    "recover" => :recover
+    "status" => :status
+    "disks" => :disks
+    else => fail Problem.unknown_step
+  }
+
+  if not words.left.is_empty() { fail Problem.extra_words }
+  step
+}
+
+// The words of a line that haven't been read yet, with the next one last.
+type Words { left: List<Str>, node_count: Int }
+
+fn Words.number(edit self) -> Int? { (try @left.pop()).to_int() }
+
+fn Words.ticks(edit self) -> u32? { u32.of(try @number()) }
+
+fn Words.node(edit self) -> NodeId {
+  if @number() is some(id) and 0 <= id < @node_count { id } else { fail Problem.no_such_node }
+}
+
+fn Words.link(edit self) -> (NodeId, NodeId) {
+  a = @node()
+  b = @node()
+  if a == b { fail Problem.same_node }
+  (a, b)
+}
+
+fn Words.weather(edit self) -> Weather? {
+  loss = try Percent.of(try @number())
+  repeat = try Percent.of(try @number())
+  Weather { loss, repeat, max_delay: try Delay.of(try @number()) }
+}
+
+// The treatment is the rest of the line, with one space between its words.
+fn Words.record(edit self) -> Record {
+  reference = @left.pop() else fail Problem.bad_write
+  object = @left.pop() else fail Problem.bad_write
+  if @left.is_empty() { fail Problem.bad_write }
+  Record { reference, object, treatment: replace(edit @left, []).reversed().join(" ") }
+}

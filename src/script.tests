@@ -1,0 +1,60 @@
+const five_nodes = Layout { node_count: 5, owner_count: 3 }
+const cleaning = Record { reference: "T1", object: "vase", treatment: "Cleaned the glaze" }
+
+test "each kind of step is read" {
+  source = """
+    # A comment, and then a blank line.
+
+    write 4 T1 vase Cleaned the glaze
+    crash 0
+    restart 0
+    cut 1 2
+    mend 2 1
+    weather 100 0 65535
+    wait 4294967295
+    recover
+    status
+    disks
+    """
+  expected: List<Step> = [
+    :write(4, cleaning),
+    :upset(:crash(0)),
+    :upset(:restart(0)),
+    :upset(:cut(1, 2)),
+    :upset(:mend(2, 1)),
+    :upset(:weather(Weather { loss: 100, repeat: 0, max_delay: 65535 })),
+    :wait(4294967295),
+    :recover,
+    :status,
+    :disks,
+  ]
+  expect parse(source, five_nodes) == expected
+}
+
+test "a treatment may be written again, and spacing doesn't make it a different one" {
+  source = "write 4 T1 vase Cleaned the glaze\r\n  write\t0 T1 vase Cleaned  the glaze \r\n"
+  expect parse(source, five_nodes) == [Step.write(4, cleaning), :write(0, cleaning)]
+}
+
+test "a bad line is refused with its number" {
+  (line, problem) = each(
+    ("explode 1", Problem.unknown_step),
+    ("crash 5", Problem.no_such_node),
+    ("crash -1", Problem.no_such_node),
+    ("restart", Problem.no_such_node),
+    ("cut 1 1", Problem.same_node),
+    ("write 0 T2 vase", Problem.bad_write),
+    ("write 0 T1 vase Waxed the glaze", Problem.reference_taken),
+    ("write 0 T1 bowl Cleaned the glaze", Problem.reference_taken),
+    ("weather 101 0 1", Problem.bad_weather),
+    ("weather 0 0 0", Problem.bad_weather),
+    ("weather 0 0 65536", Problem.bad_weather),
+    ("wait -1", Problem.bad_ticks),
+    ("wait 4294967296", Problem.bad_ticks),
+    ("status now", Problem.extra_words),
+  )
+  source = "write 4 T1 vase Cleaned the glaze\n\n{line}"
+  expect parse(source, five_nodes) fails BadLine { number: 3, problem }
+}
+
+expect parse([0xff], five_nodes) fails BadLine { number: 1, problem: :not_utf8 }
