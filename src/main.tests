@@ -1,5 +1,5 @@
 // These tests run the real main on a simulated machine.
-import server/scenarios { CommandResult, run_command }
+import server/scenarios { CommandResult, run_command, write_file }
 
 fn with_tool(scene: fn()) { scenarios.run(main, autostart: false, scene) }
 
@@ -17,5 +17,50 @@ test "an impossible cluster is refused" with scenarios {
     refused = run_command("place a --nodes 2")
     expect refused.exit_code == 2 and refused.stderr.contains("--owners can't be more than --nodes")
     expect run_command("place a --owners 0").exit_code == 2
+  })
+}
+
+const outage: [u8] = embed "../examples/outage.txt"
+const outage_output: [u8] = embed "../examples/outage.out"
+
+test "the example of an outage plays from a file" with scenarios {
+  with_tool(() => {
+    write_file("outage.txt", outage)
+    expect run_command("run outage.txt") == CommandResult { stdout: outage_output.utf8_lossy() }
+  })
+}
+
+test "a trace shows each message, and a node that's down takes no record" with scenarios {
+  input = "crash 3\ncrash 3\nrestart 4\nwrite 3 T1 a Waxed\nwrite 4 T2 a Dusted\nwait 2\n"
+  stdout = """
+        0  node 3 crashes
+        0  node 3 is already down
+        0  node 4 is already up
+        0  node 3 is down, so T1 is not recorded there
+        0  node 4 reports T2 provisional (receipts from 0 of 1 owners)
+        1    4 -> 0: store T2
+        1  owner 0 stores T2
+        2    0 -> 4: stored T2
+        2  node 4 reports T2 confirmed (receipts from 1 of 1 owners)
+
+    """
+  with_tool(() => {
+    expect run_command("run - --trace --owners 1", input: input) == CommandResult { stdout }
+  })
+}
+
+test "a script can't put control characters on the terminal" with scenarios {
+  with_tool(() => {
+    played = run_command("run -", input: "write 0 T\u{1b}1 a\u{1b} b\u{1b}\nrecover\nstatus\ndisks")
+    expect played.stdout.contains("confirmed") and not played.stdout.contains("\u{1b}")
+  })
+}
+
+test "nothing is played if the script is wrong or missing" with scenarios {
+  with_tool(() => {
+    stderr = "handoff: line 2: a link needs two different nodes\n"
+    expect run_command("run -", input: "crash 0\ncut 1 1") == CommandResult { exit_code: 1, stderr }
+    expect run_command("run x")
+      == CommandResult { exit_code: 2, stderr: "handoff: \"x\": no such file or folder\n" }
   })
 }

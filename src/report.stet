@@ -1,0 +1,69 @@
+// Tables of what's on the nodes' disks. They look from outside, so they see nodes that are down
+// too.
+import unicode
+import ./cluster { Cluster }
+import ./message { Record, Replica }
+import ./node { Status }
+
+// Has a row for each treatment, however many coordinators took it.
+pub fn status_table(cluster: Cluster) -> Text {
+  var records = Set<Record>()
+  for node in cluster.nodes { records.add_all(node.disk.accepted) }
+
+  var rows: List<List<Text>> = [
+    ["reference", "object", "status", "owners", "stored on", "on fallbacks", "treatment"],
+  ]
+  for record in records.keys().sorted_by(each => each.reference[..]) {
+    owners = cluster.layout.owners(record.object)
+    holders = owners.filter(owner => cluster.nodes[owner].disk.records.has(record))
+    rows.push([
+      record.reference,
+      record.object,
+      best_status(cluster, record).name,
+      listed(owners.map(owner => "{owner}")),
+      listed(holders.map(holder => "{holder}")),
+      listed(owners.flat_map(owner => hints_for(cluster, Replica { record, owner }))),
+      record.treatment,
+    ])
+  }
+
+  unicode.format_table(rows, [])
+}
+
+pub fn disk_table(cluster: Cluster) -> Text {
+  var rows: List<List<Text>> = [["node", "state", "owns", "holds as a fallback"]]
+  for id, node in cluster.nodes {
+    hints = node.disk.hints.map((replica, _) => "{replica.record.reference} for {replica.owner}")
+    rows.push([
+      "{id}",
+      if cluster.down.has(id) { "down" } else { "up" },
+      listed(node.disk.records.map(record => record.reference)),
+      listed(hints.sorted()),
+    ])
+  }
+
+  unicode.format_table(rows, [])
+}
+
+// A record is confirmed once any of its coordinators has said so.
+fn best_status(cluster: Cluster, record: Record) -> Status {
+  claim if result == :confirmed { cluster.majority_has_stored(record) }
+
+  for id, node in cluster.nodes {
+    if node.disk.accepted.has(record) and cluster.status(id, record) == :confirmed {
+      return :confirmed
+    }
+  }
+
+  :provisional
+}
+
+fn hints_for(cluster: Cluster, replica: Replica) -> List<Text> {
+  cluster.nodes.filter_map(node => {
+    if node.disk.hints.has(replica) { "{node.id} for {replica.owner}" } else { none }
+  })
+}
+
+fn listed(items: [Text]) -> Text {
+  if items.is_empty() { "-" } else { items.join(", ") }
+}

@@ -1,0 +1,107 @@
+// Plays steps on a cluster, and prints what happens.
+import printf
+import ./cluster { Cluster, NodeIsDown, Upset }
+import ./layout { Layout, NodeId }
+import ./message { Envelope, Record }
+import ./node { Reaction }
+import ./report
+import ./script { Step }
+
+pub type Session { cluster: Cluster, is_tracing: Bool }
+
+pub fn Session.new(layout: Layout, seed: Int, is_tracing: Bool) -> Session {
+  Session { cluster: Cluster.new(layout, seed), is_tracing }
+}
+
+pub fn Session.play(edit self, step: Step) {
+  match step {
+    :write(coordinator, record) => @write(coordinator, record)
+    :upset(upset) => @apply(upset)
+    :wait(ticks) => {
+      deadline = @cluster.now + ticks
+      while @advance(deadline) {}
+    }
+    :recover => {
+      @apply(:end_faults)
+      while not @cluster.is_settled() { _ = @advance(Int.max_value()) }
+      @say("every owner has its records, and no hints are left")
+    }
+    :status => print_table(report.status_table(@cluster))
+    :disks => print_table(report.disk_table(@cluster))
+  }
+}
+
+fn Session.write(edit self, coordinator: NodeId, record: Record) {
+  @cluster.write(coordinator, record) catch NodeIsDown {} {
+    @say("node {coordinator} is down, so {record.reference} is not recorded there")
+    return
+  }
+
+  @tell_conservator(coordinator, record)
+}
+
+fn Session.apply(edit self, upset: Upset) {
+  @say(match upset {
+    :crash(id) if @cluster.down.has(id) => "node {id} is already down"
+    :crash(id) => "node {id} crashes"
+    :restart(id) if not @cluster.down.has(id) => "node {id} is already up"
+    :restart(id) => "node {id} restarts"
+    :cut(a, b) => "the link between nodes {a} and {b} is cut"
+    :mend(a, b) => "the link between nodes {a} and {b} is mended"
+    :weather(now) => "the network loses {now.loss}%, repeats {now.repeat}% and takes up to {Int(now.max_delay).with_noun("tick", "ticks")}"
+    :end_faults => "all faults end"
+  })
+
+  @cluster.apply(upset)
+}
+
+// Runs the next event, or returns false if there's none by the deadline.
+fn Session.advance(edit self, deadline: Int) -> Bool {
+  event = @cluster.step(deadline) else return false
+  if event is :delivered(envelope, reaction) {
+    if @is_tracing { @trace_delivery(envelope) }
+    @narrate(envelope.to, reaction)
+  }
+
+  true
+}
+
+fn Session.narrate(self, id: NodeId, reaction: Reaction) {
+  if reaction.stored is some(record) { @say("owner {id} stores {record.reference}") }
+  if reaction.holding is some(replica) {
+    @say("fallback {id} holds {replica.record.reference} for owner {replica.owner}")
+  }
+
+  if reaction.released is some(replica) {
+    @say(
+      "fallback {id} drops {replica.record.reference}, which owner {replica.owner} has acknowledged"
+    )
+  }
+
+  if reaction.confirmed is some(record) { @tell_conservator(id, record) }
+}
+
+fn Session.tell_conservator(self, coordinator: NodeId, record: Record) {
+  status = @cluster.status(coordinator, record)
+  receipts = @cluster.nodes[coordinator].receipt_count(record)
+  share = "receipts from {receipts} of {@cluster.layout.owner_count} owners"
+  @say("node {coordinator} reports {record.reference} {status.name} ({share})")
+}
+
+fn Session.trace_delivery(self, envelope: Envelope) {
+  content = match envelope.message {
+    :store(record) => "store {record.reference}"
+    :stored(record) => "stored {record.reference}"
+    :hold(replica) => "hold {replica.record.reference} for {replica.owner}"
+    :held(replica) => "held {replica.record.reference} for {replica.owner}"
+    :handed_over(replica) => "handed over {replica.record.reference} to {replica.owner}"
+  }
+
+  @say("  {envelope.from} -> {envelope.to}: {content}")
+}
+
+fn Session.say(self, text: Str) {
+  Console.print("{"{@cluster.now}".pad_start(5)}  {printf.replace_control_chars(text)}")
+}
+
+fn print_table(table: Str) { Console.print("\n{table}") }
