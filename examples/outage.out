@@ -32,3 +32,4 @@ node  state  owns  holds as a fallback
 3     up     -     -
 4     up     -     -
 
+  583  messages: 134 sent, 0 repeated, 106 lost

@@ -3,7 +3,8 @@ import cli
 import io
 import ./layout { Count, Layout }
 import ./script
-import ./session { Session }
+import ./session
+import ./storm
 
 // Simulates a cluster that keeps museum conservation records, with hinted handoff.
 data Options {
@@ -16,6 +17,7 @@ data Options {
 
 type Command =
   | run(script: cli.FileOrDash)  // play a script, or standard input for -
+  | storm(records: Count)        // write this many records while things fail at random
   | place(object: Text)          // say which nodes keep an object's records
 
 Options is cli.Cli {
@@ -37,8 +39,7 @@ fn run_script(options: Options, layout: Layout, file: cli.FileOrDash) -> u8 {
     return io.report(1, "handoff: line {bad.number}: {bad.problem.message}")
   }
 
-  var session = Session.new(layout, options.seed, options.trace)
-  for step in steps { session.play(step) }
+  session.play_all(steps, layout, options.seed, options.trace)
   0
 }
 
@@ -47,6 +48,10 @@ fn main() -> u8 {
   layout = Layout { node_count: options.nodes, owner_count: options.owners }
   match options.command {
     :run(file) => return run_script(options, layout, file)
+    :storm(records) => {
+      steps = storm.steps(layout, options.seed, records)
+      session.play_all(steps, layout, options.seed, options.trace)
+    }
     :place(object) => print_placement(layout, object)
   }
 

@@ -42,6 +42,7 @@ test "a trace shows each message, and a node that's down takes no record" with s
         1  owner 0 stores T2
         2    0 -> 4: stored T2
         2  node 4 reports T2 confirmed (receipts from 1 of 1 owners)
+        2  messages: 2 sent, 0 repeated, 0 lost
 
     """
   with_tool(() => {
@@ -62,5 +63,23 @@ test "nothing is played if the script is wrong or missing" with scenarios {
     expect run_command("run -", input: "crash 0\ncut 1 1") == CommandResult { exit_code: 1, stderr }
     expect run_command("run x")
       == CommandResult { exit_code: 2, stderr: "handoff: \"x\": no such file or folder\n" }
+  })
+}
+
+test "a storm ends with each treatment listed once, and confirmed" with scenarios {
+  shape = each("1 --owners 1", "2 --owners 2", "4 --owners 3", "5 --owners 3", "9 --owners 4")
+  with_tool(() => {
+    played = run_command("storm 9 --nodes {shape}")
+    rows = played.stdout.split_text("\nreference ").last()?.lines() else []
+    treatments = rows.filter(row => row.starts_with("T")).map(row => row.words().list())
+    expect played.exit_code == 0 and treatments.size == 9
+    for at, words in treatments { expect words[0] == "T{at + 1}" and words[2] == "confirmed" }
+  })
+}
+
+test "the seed alone decides a storm" with scenarios {
+  with_tool(() => {
+    first = run_command("storm 5 --seed 7")
+    expect run_command("storm 5 --seed 7") == first and run_command("storm 5 --seed 8") != first
   })
 }

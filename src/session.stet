@@ -7,13 +7,16 @@ import ./node { Reaction }
 import ./report
 import ./script { Step }
 
-pub type Session { cluster: Cluster, is_tracing: Bool }
+type Session { cluster: Cluster, is_tracing: Bool }
 
-pub fn Session.new(layout: Layout, seed: Int, is_tracing: Bool) -> Session {
-  Session { cluster: Cluster.new(layout, seed), is_tracing }
+pub fn play_all(steps: [Step], layout: Layout, seed: Int, is_tracing: Bool) {
+  var session = Session { cluster: Cluster.new(layout, seed), is_tracing }
+  for step in steps { session.play(step) }
+  traffic = session.cluster.network.traffic
+  session.say("messages: {traffic.sent} sent, {traffic.repeated} repeated, {traffic.lost} lost")
 }
 
-pub fn Session.play(edit self, step: Step) {
+fn Session.play(edit self, step: Step) {
   match step {
     :write(coordinator, record) => @write(coordinator, record)
     :upset(upset) => @apply(upset)

@@ -1,0 +1,66 @@
+// Makes up a script in which conservators keep working while nodes and links fail at random.
+import random
+import ./layout { Layout, NodeId }
+import ./message { Record }
+import ./network { Weather }
+import ./script { Step }
+
+const objects: List<Text> = ["amphora", "tapestry", "portrait", "astrolabe", "codex", "mask"]
+
+const treatments: List<Text> = [
+  "Cleaned the surface",
+  "Consolidated flaking areas",
+  "Removed an old repair",
+  "Treated for pests",
+  "Fitted a new mount",
+]
+
+type Storm {
+  rng: random.Rng,
+  up: List<NodeId>,
+  down: List<NodeId> = [],
+  cut: (NodeId, NodeId)? = none,
+  steps: List<Step> = [],
+}
+
+pub fn steps(layout: Layout, seed: Int, record_count: Int) -> List<Step> {
+  // The network draws from the same seed, so this takes a stream of its own.
+  var storm = Storm { rng: random.stream(seed, 1), up: List.filled_by(layout.node_count, id => id) }
+  storm.steps.push(:upset(:weather(Weather { loss: 20, repeat: 20, max_delay: 8 })))
+  for index in 0..record_count {
+    storm.upset_something()
+    storm.write("T{(index + 1).zero_pad("{record_count}".size)}")
+  }
+
+  storm.steps + [Step.status, :recover, :status]
+}
+
+fn Storm.upset_something(edit self) {
+  match @rng.below(3) {
+    // One node always stays up, so that a conservator has somewhere to write.
+    0 if @up.size > 1 => @steps.push(:upset(:crash(move_one(edit @rng, edit @up, edit @down))))
+    1 if @down.size > 0 => @steps.push(:upset(:restart(move_one(edit @rng, edit @down, edit @up))))
+    else => if @cut.take() is some((a, b)) {
+      @steps.push(:upset(:mend(a, b)))
+    } else if @rng.sample(@up, min(2, @up.size)) is [a, b] {
+      @steps.push(:upset(:cut(a, b)))
+      @cut = (a, b)
+    }
+  }
+}
+
+// Now and then an impatient conservator writes the same record again, at any node.
+fn Storm.write(edit self, reference: Str) {
+  object = "{objects[@rng.below(objects.size)]}-{@rng.between(1, 99)}"
+  record = Record { reference, object, treatment: treatments[@rng.below(treatments.size)] }
+  for _ in 0..if @rng.chance(0.2) { 2 } else { 1 } {
+    @steps.push(:write(@up[@rng.below(@up.size)], record))
+    @steps.push(:wait(u32(@rng.between(5, 40))))
+  }
+}
+
+fn move_one(edit rng: random.Rng, edit from: List<NodeId>, edit to: List<NodeId>) -> NodeId {
+  id = from.swap_remove(rng.below(from.size))
+  to.push(id)
+  id
+}
