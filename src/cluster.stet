@@ -123,6 +123,16 @@ pub fn Cluster.step(edit self, deadline: Int = Int.max_value()) -> Event? {
 
 // Says whether every record has reached all of its owners, with nothing left to send or deliver.
 pub fn Cluster.is_settled(self) -> Bool {
+  claim if result {
+    every node in @nodes {
+      node.disk.hints.is_empty() and every record in node.disk.accepted {
+        every owner in @layout.owners(record.object) {
+          is_stored(@nodes, Replica { record, owner })
+        }
+      }
+    }
+  }
+
   @network.next_due() is none and not @nodes.any(node => node.has_work())
 }
 

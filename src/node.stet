@@ -41,6 +41,16 @@ pub type Node {
   pub readonly disk: Disk,
   chases: Map<Replica, Chase> = Map(),  // only in memory
 }
+  // A copy that's kept for another node never gets among a node's own records.
+  claim every record in @disk.records { @layout.owners(record.object).has(@id) }
+
+  // A coordinator awaits every owner until it has that owner's receipt.
+  claim every record in @disk.accepted {
+    every owner in @layout.owners(record.object) {
+      @disk.awaited.has(Replica { record, owner }) or @disk.receipts.has(Replica { record, owner })
+    }
+  }
+
   // Nothing that's stored, accepted or acknowledged is ever forgotten.
   claim every method {
     @id == old @id and @layout == old @layout and keeps_everything(old @disk, @disk)
@@ -63,6 +73,12 @@ pub fn Node.status(self, record: Record) -> Status {
   if @receipt_count(record) > @layout.owner_count / 2 { :confirmed } else { :provisional }
 }
 
+// Every method keeps everything, so no later event takes a confirmation back.
+pub proof fn confirmed_stays_confirmed(was: Node, now: Node, record: Record) {
+  require was.layout == now.layout, keeps_everything(was.disk, now.disk)
+  claim if was.status(record) == :confirmed { now.status(record) == :confirmed }
+}
+
 // Counts over the owners and not over the receipts, so nobody else counts, and nobody counts twice.
 pub fn Node.receipt_count(self, record: Record) -> Int {
   @layout.owners(record.object).count(owner => @disk.receipts.has(Replica { record, owner }))
@@ -76,8 +92,15 @@ pub fn Node.accept(edit self, record: Record) -> List<Envelope> {
 
   if not @disk.accepted.add(record) { return [] }
   owners = @layout.owners(record.object)
-  for owner in owners { @disk.awaited.add(Replica { record, owner }) }
+  await_all(edit @disk.awaited, record, owners)
   owners.map(owner => @envelope(owner, :store(record)))
+}
+
+fn await_all(edit awaited: Set<Replica>, record: Record, owners: [NodeId]) {
+  claim every owner in owners { awaited.has(Replica { record, owner }) }
+  claim every replica in old awaited { awaited.has(replica) }
+
+  for owner in owners { awaited.add(Replica { record, owner }) }
 }
 
 // Is called at a fixed interval, and sends again whatever hasn't been acknowledged.
@@ -135,6 +158,18 @@ pub fn Node.crash(edit self) {
 }
 
 pub fn Node.receive(edit self, envelope: Envelope) -> Reaction {
+  // The first delivery to an owner adds one record, and a repeat changes nothing.
+  claim if envelope.message is :store(record) and @layout.owners(record.object).has(@id) {
+    @disk.records.has(record)
+      and if (old @disk.records).has(record) {
+        @disk == old @disk
+      } else {
+        @disk.records.size == old @disk.records.size + 1
+      }
+  } else {
+    identical(@disk.records, old @disk.records)
+  }
+
   // A node only believes that an owner has a record if it gets a receipt that says so.
   claim every replica in @disk.receipts {
     (old @disk.receipts).has(replica) or is_receipt(envelope, replica)
