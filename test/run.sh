@@ -1,6 +1,39 @@
 #!/bin/sh
-# Tries the built program, $PROGRAM, in an empty folder.
+# Runs a large storm through the built program, $PROGRAM, and audits the story that it prints.
 set -eu
 
-"$PROGRAM" --help | grep -q usage
-"$PROGRAM" place a | grep -qF 'owners: [0, 1, 2]'
+"$PROGRAM" storm 50000 --seed 3 > story
+
+# After the tick, a line has a role, a node, a verb and a reference.
+awk '
+  function refuse(why) { print why ": " $0; failed = 1; exit 1 }
+  $2 == "owner" && $4 == "stores" {
+    if (($3, $5) in stored) refuse("stored twice")
+    stored[$3, $5]; copies[$5]++
+  }
+  $4 == "reports" && $6 == "confirmed" {
+    if (copies[$5] < 2) refuse("confirmed without a majority")
+    confirmed[$5]
+  }
+  $2 == "fallback" && $4 == "holds" { held++; hints++ }
+  $2 == "fallback" && $4 == "drops" {
+    sub(/,$/, "", $5)
+    if (!(($8, $5) in stored)) refuse("dropped before its owner had it")
+    hints--
+  }
+  END {
+    if (failed) exit 1
+    for (reference in confirmed) if (copies[reference] == 3) complete++
+    if (complete != 50000 || held == 0 || hints != 0) refuse("the storm left work undone")
+  }
+' story
+
+# A backlog builds up while two of the three owners are down, and none of it is confirmed early.
+{
+  printf 'crash 1\ncrash 2\n'
+  seq 5000 | sed 's/.*/write 4 T& amphora Dusted/'
+  printf 'wait 500\nrecover\n'
+} | "$PROGRAM" run - > backlog
+test "$(sed '/all faults end/q' backlog | grep -c 'fallback 3 holds')" = 10000
+test "$(sed '/all faults end/q' backlog | grep -c confirmed)" = 0
+test "$(grep -c confirmed backlog)" = 5000
