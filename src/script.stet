@@ -4,6 +4,8 @@ import ./layout { Layout, NodeId }
 import ./message { Record }
 import ./network { Delay, Percent, Weather }
 
+const byte_order_mark = "\u{feff}"  // Some editors start every file with one.
+
 pub type Step =
   | write(coordinator: NodeId, Record)
   | upset(Upset)
@@ -28,7 +30,7 @@ pub data BadLine { number: Int, problem: Problem }
 
 pub fn parse(source: [u8], layout: Layout) -> List<Step> {
   var steps = List<Step>(), by_reference = Map<Text, Record>(), number = 0
-  for bytes in source.split('\n') {
+  for bytes in (source.strip_prefix(byte_order_mark) else source).split('\n') {
     number += 1
     line = bytes.trim().utf8() else fail BadLine { number, problem: :not_utf8 }
     if line.is_empty() or line.starts_with("#") { continue }

@@ -58,3 +58,4 @@ test "a bad line is refused with its number" {
 }
 
 expect parse([0xff], five_nodes) fails BadLine { number: 1, problem: :not_utf8 }
+expect parse("\u{feff}status", five_nodes) == [Step.status]
