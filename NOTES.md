@@ -13,5 +13,20 @@
 2. A copy on a fallback never counts toward that majority, and no owner counts twice.
 3. A fallback keeps its copy and hint, through any outage, until the intended owner acknowledges them.
 4. No treatment appears twice, however often it's delivered.
-5. What an owner has stored stays stored, and what I was told is confirmed stays confirmed.
+5. What an owner has stored stays stored, and a node that told me "confirmed" never takes it back.
 6. Once the outages end, every record reaches all of its owners and is confirmed.
+
+## Other rules
+- A node that's down takes no record. The run says so and goes on, and the conservator has to write it again.
+- A record that's written again at another node is provisional there, until that node has receipts of
+  its own. The `status` table calls it confirmed once any of its coordinators has.
+- A script is refused, before any of it is played, if it uses one reference for two different treatments.
+- A reference and an object are one word each, and are compared exactly. Spacing in a treatment is ignored.
+- Half of the owners isn't a majority, so 4 owners need 3 receipts.
+- A coordinator is never its own fallback. If no other node can be one, it just retries the owners.
+- A coordinator that missed a receipt may hand a fallback a copy that's already been delivered. It's
+  delivered again, which adds nothing.
+- A message is lost if its link is cut, or its node is down, when it arrives. What a node sends to
+  itself takes one tick, whatever the weather.
+- The tables look at every disk, even on a node that's down. Nothing is saved between runs.
+- A delay is at most 65,535 ticks, and one wait at most 4,294,967,295.
