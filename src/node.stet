@@ -81,6 +81,10 @@ pub proof fn confirmed_stays_confirmed(was: Node, now: Node, record: Record) {
 
 // Counts over the owners and not over the receipts, so nobody else counts, and nobody counts twice.
 pub fn Node.receipt_count(self, record: Record) -> Int {
+  // The claim on `status` relies on this count, so a later edit mustn't change what it means.
+  claim result
+    == @layout.owners(record.object).count(owner => @disk.receipts.has(Replica { record, owner }))
+
   @layout.owners(record.object).count(owner => @disk.receipts.has(Replica { record, owner }))
 }
 
