@@ -39,7 +39,7 @@ The nodes' rules are in src/node.stet, the network is in src/network.stet, and s
 ## What's proved
 For any size of cluster, and any order of losses, delays, repeats, cuts and crashes:
 - A record is confirmed only if more than half of its distinct owners really have it on their disks.
-  Copies on fallbacks don't count. It's confirmed as soon as its coordinator has that many receipts.
+  Copies on fallbacks don't count.
 - A fallback drops a copy and its hint only on the intended owner's own receipt, and by then that
   owner has the record. Until then, each of the fallback's retries sends it again.
 - An owner's first delivery of a record adds one record to its disk, and a repeat changes nothing.
@@ -49,8 +49,9 @@ For any size of cluster, and any order of losses, delays, repeats, cuts and cras
 The proofs take it that nodes don't lie and that disks don't fail, as the simulation does.
 
 ## What's only tested
-- That the work gets done: coordinators retry, fallbacks are asked and take copies, and `recover`
-  finishes. Generated faults test this, with every disk audited after every event.
+- That the work gets done: coordinators retry, fallbacks are asked and take copies, a record is
+  confirmed as soon as a majority's receipts arrive, and `recover` finishes. Generated faults test
+  this, with every disk audited after every event.
 - That the network loses, delays and repeats as much as it's told to.
 - Reading scripts, and the printed story and tables, including that each treatment has one row.
   test/run.sh audits the story of a storm of 50,000 records.
