@@ -126,11 +126,17 @@ pub fn Cluster.is_settled(self) -> Bool {
   claim if result {
     every node in @nodes {
       node.disk.hints.is_empty() and every record in node.disk.accepted {
-        every owner in @layout.owners(record.object) {
+        node.status(record) == :confirmed and every owner in @layout.owners(record.object) {
           is_stored(@nodes, Replica { record, owner })
         }
       }
     }
+  }
+
+  // Work that's done is seen to be done.
+  claim if @network.next_due() is none
+      and every node in @nodes { node.disk.awaited.is_empty() and node.disk.hints.is_empty() } {
+    result
   }
 
   @network.next_due() is none and not @nodes.any(node => node.has_work())

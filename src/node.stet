@@ -51,6 +51,17 @@ pub type Node {
     }
   }
 
+  // It awaits nothing else, since a receipt that nobody owes would keep it busy for ever.
+  claim every replica in @disk.awaited {
+    @disk.accepted.has(replica.record) and @layout.owners(replica.record.object).has(replica.owner)
+  }
+
+  // Likewise, every hint names a real owner, and is on a node that isn't one.
+  claim every replica, _ in @disk.hints {
+    owners = @layout.owners(replica.record.object)
+    owners.has(replica.owner) and not owners.has(@id)
+  }
+
   // Nothing that's stored, accepted or acknowledged is ever forgotten.
   claim every method {
     @id == old @id and @layout == old @layout and keeps_everything(old @disk, @disk)
@@ -103,6 +114,9 @@ pub fn Node.accept(edit self, record: Record) -> List<Envelope> {
 fn await_all(edit awaited: Set<Replica>, record: Record, owners: [NodeId]) {
   claim every owner in owners { awaited.has(Replica { record, owner }) }
   claim every replica in old awaited { awaited.has(replica) }
+  claim every replica in awaited {
+    (old awaited).has(replica) or (replica.record == record and owners.has(replica.owner))
+  }
 
   for owner in owners { awaited.add(Replica { record, owner }) }
 }
