@@ -188,9 +188,20 @@ pub fn Node.receive(edit self, envelope: Envelope) -> Reaction {
     identical(@disk.records, old @disk.records)
   }
 
+  // An owner acknowledges every delivery to whoever sent it.
+  claim if envelope.message is :store(record) and @layout.owners(record.object).has(@id) {
+    result.reply == Envelope { from: @id, to: envelope.from, message: :stored(record) }
+  }
+
   // A node only believes that an owner has a record if it gets a receipt that says so.
   claim every replica in @disk.receipts {
     (old @disk.receipts).has(replica) or is_receipt(envelope, replica)
+  }
+
+  // And it does believe every receipt that it was waiting for.
+  claim every replica: Replica {
+    @disk.awaited.has(replica)
+      == ((old @disk.awaited).has(replica) and not is_receipt(envelope, replica))
   }
 
   // It only gives a receipt for what's on its own disk, or passes on one from the owner.
@@ -206,11 +217,33 @@ pub fn Node.receive(edit self, envelope: Envelope) -> Reaction {
     @disk.hints.has(replica) == not is_owners_receipt(envelope, replica)
   }
 
+  // It then passes the receipt on to the coordinator.
+  claim every replica, coordinator in old @disk.hints {
+    if is_owners_receipt(envelope, replica) {
+      result.reply == Envelope { from: @id, to: coordinator, message: :handed_over(replica) }
+    }
+  }
+
+  // Any node but an owner takes the copy that it's asked to hold, and says so.
+  claim if envelope.message is :hold(replica) {
+    owners = @layout.owners(replica.record.object)
+    if owners.has(replica.owner) and not owners.has(@id) {
+      @disk.hints.get(replica) == envelope.from
+        and result.reply == Envelope { from: @id, to: envelope.from, message: :held(replica) }
+    }
+  }
+
   claim if result.reply is some(reply) and reply.message is :held(replica) {
     @disk.hints.has(replica)
   }
 
   claim if result.confirmed is some(record) { @status(record) == :confirmed }
+
+  // A confirmation is announced once, by the very receipt that makes the majority.
+  claim every record: Record {
+    (result.confirmed == record)
+      == ((old self).status(record) == :provisional and @status(record) == :confirmed)
+  }
 
   match envelope.message {
     :store(record) => @store(record, envelope.from)
