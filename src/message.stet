@@ -17,6 +17,11 @@ pub type Message =
 
 pub data Envelope { from: NodeId, to: NodeId, message: Message }
 
+// The message that takes a replica from some node to its owner.
+pub spec fn delivery(from: NodeId, replica: Replica) -> Envelope {
+  Envelope { from, to: replica.owner, message: :store(replica.record) }
+}
+
 // Says whether a message is a receipt, telling its reader that this owner has stored this record.
 pub spec fn is_receipt(envelope: Envelope, replica: Replica) -> Bool {
   match envelope.message {

@@ -4,7 +4,7 @@
 // Every node is the *coordinator* of the records that conservators hand to it, an *owner* of those
 // that the layout gives it, and a possible *fallback* for all the others.
 import ./layout { Layout, NodeId }
-import ./message { Envelope, Message, Record, Replica, is_owners_receipt, is_receipt }
+import ./message { Envelope, Message, Record, Replica, delivery, is_owners_receipt, is_receipt }
 
 pub type Status = provisional | confirmed
 
@@ -62,6 +62,13 @@ pub type Node {
     owners.has(replica.owner) and not owners.has(@id)
   }
 
+  // Only a node that will take a copy is asked to hold one.
+  claim every replica, chase in @chases {
+    if chase is :asked(fallback) | :held_by(fallback) {
+      fallback != @id and @layout.fallbacks(replica.record.object).has(fallback)
+    }
+  }
+
   // Nothing that's stored, accepted or acknowledged is ever forgotten.
   claim every method {
     @id == old @id and @layout == old @layout and keeps_everything(old @disk, @disk)
@@ -69,6 +76,16 @@ pub type Node {
 
   // Only a message can change the hints. No crash, timer or new record does.
   claim every method except [receive, hold, release] { identical(@disk.hints, old @disk.hints) }
+
+  // Short of a crash, only its receipt stops the retries of a replica.
+  claim every method except [crash] {
+    every replica in @disk.awaited {
+      if (old self).is_chasing(replica) { @is_chasing(replica) }
+    }
+  }
+
+// Says whether a retry has already found this replica unanswered, so that the next will send it.
+pub spec fn Node.is_chasing(self, replica: Replica) -> Bool { @chases.has(replica) }
 
 pub spec fn keeps_everything(was: Disk, now: Disk) -> Bool {
   (every record in was.records { now.records.has(record) })
@@ -104,6 +121,11 @@ pub fn Node.accept(edit self, record: Record) -> List<Envelope> {
   claim @disk.accepted.has(record)
   claim identical(@disk.receipts, old @disk.receipts)
   claim every envelope in result { envelope.message is :store(_) }
+  claim if not (old @disk.accepted).has(record) {
+    every owner in @layout.owners(record.object) {
+      result.has(Envelope { from: @id, to: owner, message: :store(record) })
+    }
+  }
 
   if not @disk.accepted.add(record) { return [] }
   owners = @layout.owners(record.object)
@@ -127,9 +149,24 @@ pub fn Node.retry(edit self) -> List<Envelope> {
   claim every envelope in result { envelope.message is :store(_) | :hold(_) }
 
   // A fallback never gives up on an owner.
-  claim every replica, _ in @disk.hints {
-    any sent in result {
-      sent.to == replica.owner and sent.message == :store(replica.record)
+  claim every replica, _ in @disk.hints { result.has(delivery(@id, replica)) }
+
+  // Nor does a coordinator. From its second retry on, it sends each unanswered replica to its
+  // owner, and asks a fallback to hold it too, if the cluster has any but itself.
+  claim every replica in @disk.awaited { @is_chasing(replica) }
+  claim every replica in @disk.awaited {
+    if (old self).is_chasing(replica) { result.has(delivery(@id, replica)) }
+  }
+
+  claim every replica in @disk.awaited {
+    fallbacks = @layout.fallbacks(replica.record.object)
+    if (old self).is_chasing(replica) and any fallback in fallbacks { fallback != @id } {
+      any sent in result {
+        sent.from == @id
+          and sent.to != @id
+          and fallbacks.has(sent.to)
+          and sent.message == :hold(replica)
+      }
     }
   }
 
