@@ -39,14 +39,16 @@ pub type Cluster {
     if @network.carries(envelope) { is_truthful(@nodes, envelope) }
   }
 
-  // No disk forgets anything, except for a hint whose owner now has the record.
-  claim every method {
-    @layout == old @layout and every id, was in old @nodes {
-      keeps_everything(was.disk, @nodes[id].disk) and every replica, _ in was.disk.hints {
-        @nodes[id].disk.hints.has(replica) or is_stored(@nodes, replica)
-      }
+  claim every method { forgets_nothing(old self, self) }
+
+// Says that no disk has forgotten anything, except for a hint whose owner now has the record.
+pub spec fn forgets_nothing(earlier: Cluster, later: Cluster) -> Bool {
+  later.layout == earlier.layout and every id, was in earlier.nodes {
+    keeps_everything(was.disk, later.nodes[id].disk) and every replica, _ in was.disk.hints {
+      later.nodes[id].disk.hints.has(replica) or is_stored(later.nodes, replica)
     }
   }
+}
 
 // Says whether the record is really on that owner's disk, whatever any node believes.
 pub spec fn is_stored(nodes: [Node], replica: Replica) -> Bool {
@@ -73,6 +75,8 @@ pub fn Cluster.new(layout: Layout, seed: Int) -> Cluster {
 // Returns what the conservator who handed the record to this coordinator has been told.
 pub fn Cluster.status(self, coordinator: NodeId, record: Record) -> Status {
   claim if result == :confirmed { @majority_has_stored(record) }
+  claim (result == :confirmed)
+    == (2 * @nodes[coordinator].receipt_count(record) > @layout.owner_count)
 
   @nodes[coordinator].status(record)
 }

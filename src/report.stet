@@ -1,9 +1,9 @@
 // Tables of what's on the nodes' disks. They look from outside, so they see nodes that are down
 // too.
 import unicode
-import ./cluster { Cluster }
+import ./cluster { Cluster, forgets_nothing }
 import ./message { Record, Replica }
-import ./node { Status }
+import ./node { Status, confirmed_stays_confirmed }
 
 // Has a row for each treatment, however many coordinators took it.
 pub fn status_table(cluster: Cluster) -> Text {
@@ -48,6 +48,9 @@ pub fn disk_table(cluster: Cluster) -> Text {
 // A record is confirmed once any of its coordinators has said so.
 fn best_status(cluster: Cluster, record: Record) -> Status {
   claim if result == :confirmed { cluster.majority_has_stored(record) }
+  claim (result == :confirmed) == any node in cluster.nodes {
+    node.disk.accepted.has(record) and node.status(record) == :confirmed
+  }
 
   for id, node in cluster.nodes {
     if node.disk.accepted.has(record) and cluster.status(id, record) == :confirmed {
@@ -56,6 +59,18 @@ fn best_status(cluster: Cluster, record: Record) -> Status {
   }
 
   :provisional
+}
+
+// No later table takes a confirmation back, whichever nodes are down by then.
+pub proof fn table_stays_confirmed(earlier: Cluster, later: Cluster, record: Record) {
+  require forgets_nothing(earlier, later)
+  claim if best_status(earlier, record) == :confirmed { best_status(later, record) == :confirmed }
+
+  prove every id, was in earlier.nodes {
+    if was.status(record) == :confirmed { later.nodes[id].status(record) == :confirmed }
+  } by {
+    confirmed_stays_confirmed(was, later.nodes[id], record)
+  }
 }
 
 fn hints_for(cluster: Cluster, replica: Replica) -> List<Text> {

@@ -1,6 +1,6 @@
 // Plays steps on a cluster, and prints what happens.
 import printf
-import ./cluster { Cluster, NodeIsDown, Upset }
+import ./cluster { Cluster, NodeIsDown, Upset, forgets_nothing }
 import ./layout { Layout, NodeId }
 import ./message { Envelope, Record }
 import ./node { Reaction }
@@ -8,6 +8,8 @@ import ./report
 import ./script { Step }
 
 type Session { cluster: Cluster, is_tracing: Bool }
+  // No step swaps the cluster for one that knows less.
+  claim every method { forgets_nothing(old @cluster, @cluster) }
 
 pub fn play_all(steps: [Step], layout: Layout, seed: Int, is_tracing: Bool) {
   var session = Session { cluster: Cluster.new(layout, seed), is_tracing }
