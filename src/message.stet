@@ -5,6 +5,9 @@ import ./layout { NodeId }
 // for one wording can never count for another.
 pub data Record { reference: Text, object: Text, treatment: Text }
 
+// Says whether one reference stands for two different records.
+pub spec fn clash(a: Record, b: Record) -> Bool { a.reference == b.reference and a != b }
+
 // The copy of a record that's meant for one of its owners.
 pub data Replica { record: Record, owner: NodeId }
 

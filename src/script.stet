@@ -1,7 +1,7 @@
 // Reads a script, which says what happens to the cluster, with one step on each line.
 import ./cluster { Upset }
 import ./layout { Layout, NodeId }
-import ./message { Record }
+import ./message { Record, clash }
 import ./network { Delay, Percent, Weather }
 
 const byte_order_mark = "\u{feff}"  // Some editors start every file with one.
@@ -28,9 +28,23 @@ pub table Problem | message: LogLine {
 
 pub data BadLine { number: Int, problem: Problem }
 
+pub spec fn has_no_clash(steps: [Step]) -> Bool {
+  every step in steps {
+    every other in steps {
+      not (step is :write(_, a) and other is :write(_, b) and clash(a, b))
+    }
+  }
+}
+
 pub fn parse(source: [u8], layout: Layout) -> List<Step> {
+  claim if succeeds { has_no_clash(result) }
+
   var steps = List<Step>(), by_reference = Map<Text, Record>(), number = 0
   for bytes in (source.strip_prefix(byte_order_mark) else source).split('\n') {
+    invariant every step in steps {
+      if step is :write(_, record) { by_reference.get(record.reference) == record }
+    }
+
     number += 1
     line = bytes.trim().utf8() else fail BadLine { number, problem: :not_utf8 }
     if line.is_empty() or line.starts_with("#") { continue }

@@ -59,3 +59,24 @@ test "a bad line is refused with its number" {
 
 expect parse([0xff], five_nodes) fails BadLine { number: 1, problem: :not_utf8 }
 expect parse("\u{feff}status", five_nodes) == [Step.status]
+
+type Pick = Int where 0 <= it <= 2
+
+test "a script is refused at its first clash, and only if it has one" (
+  writes: List<(Pick, Pick, Pick, Bool)>,
+) {
+  var source = "", expected = List<Step>(), earlier = List<Record>()
+  for at, (node, number, vase, is_waxed) in writes {
+    treatment = if is_waxed { "Waxed" } else { "Dusted" }
+    record = Record { reference: "T{number}", object: "vase-{vase}", treatment }
+    source.add("write {node} T{number} vase-{vase} {treatment}\n")
+    if earlier.any(other => other.reference == record.reference and other != record) {
+      expect parse(source, five_nodes) fails BadLine { number: at + 1, problem: :reference_taken }
+      return
+    }
+
+    earlier.push(record)
+    expected.push(:write(node, record))
+    expect parse(source, five_nodes) == expected
+  }
+}

@@ -5,13 +5,17 @@ import ./layout { Layout, NodeId }
 import ./message { Envelope, Record }
 import ./node { Reaction }
 import ./report
-import ./script { Step }
+import ./script { Step, has_no_clash }
 
 type Session { cluster: Cluster, is_tracing: Bool }
   // No step swaps the cluster for one that knows less.
   claim every method { forgets_nothing(old @cluster, @cluster) }
 
 pub fn play_all(steps: [Step], layout: Layout, seed: Int, is_tracing: Bool) {
+  // The nodes would keep two wordings as two records, so whoever makes the steps has to rule that
+  // out.
+  proved require has_no_clash(steps)
+
   var session = Session { cluster: Cluster.new(layout, seed), is_tracing }
   for step in steps { session.play(step) }
   traffic = session.cluster.network.traffic
