@@ -1,6 +1,6 @@
 // Joins the nodes to the network and a clock, and states the rules that span several nodes.
 import ./layout { Layout, NodeId }
-import ./message { Envelope, Record, Replica, is_receipt }
+import ./message { Envelope, Record, Replica, clash, is_receipt, record_in }
 import ./network { Network, Weather }
 import ./node { Node, Reaction, Status, keeps_everything }
 
@@ -39,7 +39,25 @@ pub type Cluster {
     if @network.carries(envelope) { is_truthful(@nodes, envelope) }
   }
 
+  // No copy is made up or altered: each is, word for word, what some conservator wrote.
+  claim every node in @nodes {
+    (every record in node.disk.records { was_written(@nodes, record) })
+      and every replica, _ in node.disk.hints { was_written(@nodes, replica.record) }
+  }
+
+  claim every envelope: Envelope {
+    if @network.carries(envelope) { was_written(@nodes, record_in(envelope.message)) }
+  }
+
+  claim every method except [write] {
+    every id, was in old @nodes { identical(@nodes[id].disk.accepted, was.disk.accepted) }
+  }
+
   claim every method { forgets_nothing(old self, self) }
+
+pub spec fn was_written(nodes: [Node], record: Record) -> Bool {
+  any node in nodes { node.disk.accepted.has(record) }
+}
 
 // Says that no disk has forgotten anything, except for a hint whose owner now has the record.
 pub spec fn forgets_nothing(earlier: Cluster, later: Cluster) -> Bool {
@@ -61,6 +79,14 @@ pub spec fn is_truthful(nodes: [Node], envelope: Envelope) -> Bool {
   }
 }
 
+pub spec fn Cluster.has_no_clash(self) -> Bool {
+  every a: Record {
+    every b: Record {
+      not (was_written(@nodes, a) and was_written(@nodes, b) and clash(a, b))
+    }
+  }
+}
+
 pub spec fn Cluster.majority_has_stored(self, record: Record) -> Bool {
   holders =
     @layout.owners(record.object).count(owner => is_stored(@nodes, Replica { record, owner }))
@@ -68,6 +94,8 @@ pub spec fn Cluster.majority_has_stored(self, record: Record) -> Bool {
 }
 
 pub fn Cluster.new(layout: Layout, seed: Int) -> Cluster {
+  claim every node in result.nodes { node.disk.accepted.is_empty() }
+
   nodes = List.filled_by(layout.node_count, id => Node.new(id, layout))
   Cluster { layout, nodes, network: Network.new(seed) }
 }
@@ -84,6 +112,11 @@ pub fn Cluster.status(self, coordinator: NodeId, record: Record) -> Status {
 pub fn Cluster.write(edit self, coordinator: NodeId, record: Record) {
   claim fails == (old @down).has(coordinator)
   claim if succeeds { @nodes[coordinator].disk.accepted.has(record) }
+  claim every other: Record {
+    if was_written(@nodes, other) {
+      was_written(old @nodes, other) or (succeeds and other == record)
+    }
+  }
 
   if @down.has(coordinator) { fail NodeIsDown {} }
   send_all(edit @network, @nodes[coordinator].accept(record), @now)
@@ -147,9 +180,22 @@ pub fn Cluster.is_settled(self) -> Bool {
 }
 
 fn Cluster.deliver(edit self) -> Event {
+  claim if result is :delivered(_, reaction) and reaction.confirmed is some(record) {
+    @majority_has_stored(record)
+  }
+
   envelope = @network.arrive(@down) else return :lost
   reaction = @nodes[envelope.to].receive(envelope)
+
+  // What was true of the disks still is, so no receipt has become a lie.
+  prove every replica: Replica {
+    if is_stored(old @nodes, replica) or is_receipt(envelope, replica) {
+      is_stored(@nodes, replica)
+    }
+  }
+
   if reaction.reply is some(reply) { @network.send(reply, @now) }
+  prove if reaction.confirmed is some(record) { @status(envelope.to, record) == :confirmed }
   :delivered(envelope, reaction)
 }
 

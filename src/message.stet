@@ -18,6 +18,13 @@ pub type Message =
   | held(Replica)         // from a fallback: it's on my disk, with its hint
   | handed_over(Replica)  // from a fallback: its owner has sent me a receipt
 
+pub spec fn record_in(message: Message) -> Record {
+  match message {
+    :store(record) | :stored(record) => record
+    :hold(replica) | :held(replica) | :handed_over(replica) => replica.record
+  }
+}
+
 pub data Envelope { from: NodeId, to: NodeId, message: Message }
 
 // The message that takes a replica from some node to its owner.

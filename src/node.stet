@@ -4,7 +4,9 @@
 // Every node is the *coordinator* of the records that conservators hand to it, an *owner* of those
 // that the layout gives it, and a possible *fallback* for all the others.
 import ./layout { Layout, NodeId }
-import ./message { Envelope, Message, Record, Replica, delivery, is_owners_receipt, is_receipt }
+import ./message {
+  Envelope, Message, Record, Replica, delivery, is_owners_receipt, is_receipt, record_in,
+}
 
 pub type Status = provisional | confirmed
 
@@ -77,6 +79,9 @@ pub type Node {
   // Only a message can change the hints. No crash, timer or new record does.
   claim every method except [receive, hold, release] { identical(@disk.hints, old @disk.hints) }
 
+  // Only a conservator can give it a record to coordinate.
+  claim every method except [accept] { identical(@disk.accepted, old @disk.accepted) }
+
   // Short of a crash, only its receipt stops the retries of a replica.
   claim every method except [crash] {
     every replica in @disk.awaited {
@@ -119,8 +124,10 @@ pub fn Node.receipt_count(self, record: Record) -> Int {
 // Takes a record from a conservator, and sends it to its owners.
 pub fn Node.accept(edit self, record: Record) -> List<Envelope> {
   claim @disk.accepted.has(record)
+  claim every other in @disk.accepted { other == record or (old @disk.accepted).has(other) }
   claim identical(@disk.receipts, old @disk.receipts)
-  claim every envelope in result { envelope.message is :store(_) }
+    and identical(@disk.records, old @disk.records)
+  claim every envelope in result { envelope.message == :store(record) }
   claim if not (old @disk.accepted).has(record) {
     every owner in @layout.owners(record.object) {
       result.has(Envelope { from: @id, to: owner, message: :store(record) })
@@ -147,6 +154,10 @@ fn await_all(edit awaited: Set<Replica>, record: Record, owners: [NodeId]) {
 pub fn Node.retry(edit self) -> List<Envelope> {
   claim identical(@disk, old @disk)
   claim every envelope in result { envelope.message is :store(_) | :hold(_) }
+  claim every envelope in result {
+    record = record_in(envelope.message)
+    @disk.accepted.has(record) or any replica, _ in @disk.hints { replica.record == record }
+  }
 
   // A fallback never gives up on an owner.
   claim every replica, _ in @disk.hints { result.has(delivery(@id, replica)) }
@@ -224,6 +235,17 @@ pub fn Node.receive(edit self, envelope: Envelope) -> Reaction {
   } else {
     identical(@disk.records, old @disk.records)
   }
+
+  // A node keeps, and answers about, nothing but the record in the message.
+  claim every record in @disk.records {
+    (old @disk.records).has(record) or envelope.message == :store(record)
+  }
+
+  claim every replica, _ in @disk.hints {
+    (old @disk.hints).has(replica) or envelope.message == :hold(replica)
+  }
+
+  claim if result.reply is some(reply) { record_in(reply.message) == record_in(envelope.message) }
 
   // An owner acknowledges every delivery to whoever sent it.
   claim if envelope.message is :store(record) and @layout.owners(record.object).has(@id) {

@@ -1,15 +1,32 @@
 // Plays steps on a cluster, and prints what happens.
 import printf
-import ./cluster { Cluster, NodeIsDown, Upset, forgets_nothing }
+import ./cluster { Cluster, NodeIsDown, Upset, forgets_nothing, was_written }
 import ./layout { Layout, NodeId }
-import ./message { Envelope, Record }
+import ./message { Envelope, Record, clash }
 import ./node { Reaction }
 import ./report
 import ./script { Step, has_no_clash }
 
 type Session { cluster: Cluster, is_tracing: Bool }
+  claim @cluster.has_no_clash()
+
+  // So no disk has a treatment twice, and no two disks disagree about what a reference means.
+  claim every node in @cluster.nodes {
+    every other in @cluster.nodes {
+      every a in node.disk.records {
+        every b in other.disk.records { not clash(a, b) }
+      }
+    }
+  }
+
   // No step swaps the cluster for one that knows less.
   claim every method { forgets_nothing(old @cluster, @cluster) }
+
+  claim every method except [play, write] {
+    every record: Record {
+      was_written(@cluster.nodes, record) == was_written(old @cluster.nodes, record)
+    }
+  }
 
 pub fn play_all(steps: [Step], layout: Layout, seed: Int, is_tracing: Bool) {
   // The nodes would keep two wordings as two records, so whoever makes the steps has to rule that
@@ -17,30 +34,51 @@ pub fn play_all(steps: [Step], layout: Layout, seed: Int, is_tracing: Bool) {
   proved require has_no_clash(steps)
 
   var session = Session { cluster: Cluster.new(layout, seed), is_tracing }
-  for step in steps { session.play(step) }
+  for step in steps {
+    invariant every record: Record {
+      if was_written(session.cluster.nodes, record) {
+        any each in steps { writes(each, record) }
+      }
+    }
+
+    session.play(step)
+  }
+
   traffic = session.cluster.network.traffic
   session.say("messages: {traffic.sent} sent, {traffic.repeated} repeated, {traffic.lost} lost")
 }
 
+spec fn writes(step: Step, record: Record) -> Bool {
+  step is :write(_, written) and written == record
+}
+
+spec fn Session.can_take(self, record: Record) -> Bool {
+  every other: Record {
+    not (was_written(@cluster.nodes, other) and clash(other, record))
+  }
+}
+
 fn Session.play(edit self, step: Step) {
+  proved require if step is :write(_, record) { @can_take(record) }
+  claim every record: Record {
+    if was_written(@cluster.nodes, record) {
+      was_written(old @cluster.nodes, record) or writes(step, record)
+    }
+  }
+
   match step {
     :write(coordinator, record) => @write(coordinator, record)
     :upset(upset) => @apply(upset)
-    :wait(ticks) => {
-      deadline = @cluster.now + ticks
-      while @advance(deadline) {}
-    }
-    :recover => {
-      @apply(:end_faults)
-      while not @cluster.is_settled() { _ = @advance(Int.max_value()) }
-      @say("every owner has its records, and no hints are left")
-    }
+    :wait(ticks) => @wait(ticks)
+    :recover => @recover()
     :status => print_table(report.status_table(@cluster))
     :disks => print_table(report.disk_table(@cluster))
   }
 }
 
 fn Session.write(edit self, coordinator: NodeId, record: Record) {
+  proved require @can_take(record)
+
   @cluster.write(coordinator, record) catch NodeIsDown {} {
     @say("node {coordinator} is down, so {record.reference} is not recorded there")
     return
@@ -62,6 +100,26 @@ fn Session.apply(edit self, upset: Upset) {
   })
 
   @cluster.apply(upset)
+}
+
+fn Session.wait(edit self, ticks: u32) {
+  deadline = @cluster.now + ticks
+  while @advance(deadline) {
+    invariant forgets_nothing(old @cluster, @cluster)
+  }
+}
+
+fn Session.recover(edit self) {
+  claim @cluster.is_settled()
+
+  @apply(:end_faults)
+  while not @cluster.is_settled() {
+    invariant forgets_nothing(old @cluster, @cluster)
+
+    _ = @advance(Int.max_value())
+  }
+
+  @say("every owner has its records, and no hints are left")
 }
 
 // Runs the next event, or returns false if there's none by the deadline.
