@@ -1,33 +1,86 @@
 // Tables of what's on the nodes' disks. They look from outside, so they see nodes that are down
 // too.
 import unicode
-import ./cluster { Cluster, forgets_nothing }
+import ./cluster { Cluster, forgets_nothing, was_written }
 import ./message { Record, Replica }
 import ./node { Status, confirmed_stays_confirmed }
 
-// Has a row for each treatment, however many coordinators took it.
 pub fn status_table(cluster: Cluster) -> Text {
-  var records = Set<Record>()
-  for node in cluster.nodes { records.add_all(node.disk.accepted) }
+  proved require cluster.has_no_clash()
 
-  var rows: List<List<Text>> = [
-    ["reference", "object", "status", "owners", "stored on", "on fallbacks", "treatment"],
+  heading: List<Text> = [
+    "reference", "object", "status", "owners", "stored on", "on fallbacks", "treatment",
   ]
-  for record in records.keys().sorted_by(each => each.reference[..]) {
-    owners = cluster.layout.owners(record.object)
-    holders = owners.filter(owner => cluster.nodes[owner].disk.records.has(record))
-    rows.push([
-      record.reference,
-      record.object,
-      best_status(cluster, record).name,
-      listed(owners.map(owner => "{owner}")),
-      listed(holders.map(holder => "{holder}")),
-      listed(owners.flat_map(owner => hints_for(cluster, Replica { record, owner }))),
-      record.treatment,
-    ])
+  var rows = status_rows(cluster)
+  rows.insert(0, heading)
+  unicode.format_table(rows, [])
+}
+
+// Has a row for each treatment, however many coordinators took it.
+fn status_rows(cluster: Cluster) -> List<List<Text>> {
+  proved require cluster.has_no_clash()
+  claim every node in cluster.nodes {
+    every record in node.disk.accepted {
+      any row in result { is_row_of(row, record) }
+    }
   }
 
-  unicode.format_table(rows, [])
+  // No reference is listed twice.
+  claim every i in 0..result.size {
+    every j in 0..i { result[i][0] != result[j][0] }
+  }
+
+  // Each row is of a record that was written, and has that record's own status.
+  claim every row in result {
+    any record: Record {
+      was_written(cluster.nodes, record)
+        and is_row_of(row, record)
+        and row[2] == best_status(cluster, record).name
+    }
+  }
+
+  written_records(cluster).map(record => status_row(cluster, record))
+}
+
+spec fn is_row_of(row: [Text], record: Record) -> Bool {
+  row.size == 7
+    and row[0] == record.reference
+    and row[1] == record.object
+    and row[6] == record.treatment
+}
+
+fn written_records(cluster: Cluster) -> List<Record> {
+  claim every record: Record { result.has(record) == was_written(cluster.nodes, record) }
+  claim every i in 0..result.size {
+    every j in 0..i { result[i] != result[j] }
+  }
+
+  var records = Set<Record>()
+  for id, node in cluster.nodes {
+    invariant every record: Record {
+      records.has(record) == was_written(cluster.nodes[..id], record)
+    }
+
+    records.add_all(node.disk.accepted)
+  }
+
+  records.keys().sorted_by(each => each.reference[..])
+}
+
+fn status_row(cluster: Cluster, record: Record) -> List<Text> {
+  claim is_row_of(result, record) and result[2] == best_status(cluster, record).name
+
+  owners = cluster.layout.owners(record.object)
+  holders = owners.filter(owner => cluster.nodes[owner].disk.records.has(record))
+  [
+    record.reference,
+    record.object,
+    best_status(cluster, record).name,
+    listed(owners.map(owner => "{owner}")),
+    listed(holders.map(holder => "{holder}")),
+    listed(owners.flat_map(owner => hints_for(cluster, Replica { record, owner }))),
+    record.treatment,
+  ]
 }
 
 pub fn disk_table(cluster: Cluster) -> Text {
