@@ -15,7 +15,7 @@ pub data Weather {
 pub data Traffic { sent: Int = 0, lost: Int = 0, repeated: Int = 0 }
 
 // `order` breaks ties, so that a seed always gives the same run.
-type Packet { due: Int, order: Int, envelope: Envelope }
+pub data Packet { due: Int, order: Int, envelope: Envelope }
 
 pub type Network {
   rng: random.Rng,
@@ -24,9 +24,32 @@ pub type Network {
   packets: Heap<Packet> = Heap(),
   pub readonly traffic: Traffic = Traffic {},
 }
+  claim is_heap(@packets.items(), arrives_first)
+
+pub spec fn Network.in_flight(self) -> [Packet] { @packets.items() }
 
 pub spec fn Network.carries(self, envelope: Envelope) -> Bool {
   any packet in @packets.items() { packet.envelope == envelope }
+}
+
+pub spec fn Network.arrives_by(self, envelope: Envelope, tick: Int) -> Bool {
+  any packet in @in_flight() { packet.envelope == envelope and packet.due <= tick }
+}
+
+// Says that nothing is lost or delayed on the way, though it may be repeated.
+pub spec fn Network.is_calm(self) -> Bool { @weather.loss == 0 and @weather.max_delay == 1 }
+
+pub spec fn Network.is_cut(self, a: NodeId, b: NodeId) -> Bool { @cuts.has(link(a, b)) }
+
+// Says that the only change is more packets, and that none of those is due until after `now`.
+pub spec fn only_sent(earlier: Network, later: Network, now: Int) -> Bool {
+  has_same_faults(earlier, later)
+    and (every packet in earlier.in_flight() { later.in_flight().has(packet) })
+    and every packet in later.in_flight() { packet.due > now or earlier.in_flight().has(packet) }
+}
+
+pub spec fn has_same_faults(a: Network, b: Network) -> Bool {
+  a.weather == b.weather and identical(a.cuts, b.cuts)
 }
 
 pub fn Network.new(seed: Int) -> Network { Network { rng: random.new(seed) } }
@@ -39,6 +62,10 @@ pub fn Network.cut(edit self, a: NodeId, b: NodeId) { @cuts.add(link(a, b)) }
 pub fn Network.mend(edit self, a: NodeId, b: NodeId) { @cuts.swap_remove(link(a, b)) }
 
 pub fn Network.end_faults(edit self) {
+  claim @is_calm() and every a: NodeId {
+    every b: NodeId { not @is_cut(a, b) }
+  }
+
   @weather = Weather {}
   @cuts.clear()
 }
@@ -47,6 +74,9 @@ pub fn Network.send(edit self, envelope: Envelope, now: Int) {
   claim every other: Envelope {
     if @carries(other) { other == envelope or (old self).carries(other) }
   }
+
+  claim only_sent(old self, self, now)
+  claim if @is_calm() { @arrives_by(envelope, now + 1) }
 
   @traffic.sent += 1
 
@@ -70,13 +100,31 @@ fn Network.enqueue(edit self, envelope: Envelope, now: Int, weather: Weather) {
 }
 
 // Returns the tick at which the next message is due, or none if nothing is in flight.
-pub fn Network.next_due(self) -> Int? { @packets.peek()?.due }
+pub fn Network.next_due(self) -> Int? {
+  claim every packet in @in_flight() { result is some(due) and due <= packet.due }
+  claim if result is some(due) {
+    any packet in @in_flight() { packet.due == due }
+  }
+
+  @packets.peek()?.due
+}
 
 // Removes the next message, and returns it unless it's lost to a cut link or a node that's down.
 pub fn Network.arrive(edit self, down: Set<NodeId>) -> Envelope? {
   claim if result is some(envelope) { (old self).carries(envelope) and not down.has(envelope.to) }
   claim every other: Envelope {
     if @carries(other) { (old self).carries(other) }
+  }
+
+  claim has_same_faults(old self, self)
+  claim every packet in @in_flight() { (old self).in_flight().has(packet) }
+
+  // Only a packet that's due leaves, and only a fault loses it.
+  claim every packet in (old self).in_flight() {
+    sent = packet.envelope
+    @in_flight().has(packet)
+      or ((old self).next_due() == packet.due
+        and (result == sent or down.has(sent.to) or @is_cut(sent.from, sent.to)))
   }
 
   Packet { envelope, .. } = try @packets.pop(arrives_first)
