@@ -1,7 +1,9 @@
 // Joins the nodes to the network and a clock, and states the rules that span several nodes.
+part progress
+
 import ./layout { Layout, NodeId }
-import ./message { Envelope, Record, Replica, clash, is_receipt, record_in }
-import ./network { Network, Weather }
+import ./message { Envelope, Record, Replica, clash, delivery, is_receipt, record_in }
+import ./network { Network, Weather, has_same_faults, only_sent }
 import ./node { Node, Reaction, Status, keeps_everything }
 
 const retry_interval = 20  // ticks
@@ -54,6 +56,13 @@ pub type Cluster {
   }
 
   claim every method { forgets_nothing(old self, self) }
+
+  // The clock never passes a retry or a message.
+  claim @now <= @next_retry <= @now + retry_interval
+  claim every packet in @network.in_flight() { @now <= packet.due }
+
+  // Left to itself, the cluster never puts a delivery off.
+  claim every method except [write, apply] { keeps_schedule(old self, self) }
 
 pub spec fn was_written(nodes: [Node], record: Record) -> Bool {
   any node in nodes { node.disk.accepted.has(record) }
@@ -123,6 +132,8 @@ pub fn Cluster.write(edit self, coordinator: NodeId, record: Record) {
 }
 
 pub fn Cluster.apply(edit self, upset: Upset) {
+  claim if upset is :end_faults { @has_no_faults() }
+
   match upset {
     :crash(id) => {
       @nodes[id].crash()
@@ -142,6 +153,8 @@ pub fn Cluster.apply(edit self, upset: Upset) {
 // Moves the clock to the next event and runs it. If there's none by `deadline`, stops there.
 pub fn Cluster.step(edit self, deadline: Int = Int.max_value()) -> Event? {
   require deadline >= @now
+  claim ran_undisturbed(old self, self)
+  claim old @now <= @now <= deadline and (result is not none or @now == deadline)
   claim if result is some(:delivered(_, reaction)) and reaction.confirmed is some(record) {
     @majority_has_stored(record)
   }
@@ -153,8 +166,15 @@ pub fn Cluster.step(edit self, deadline: Int = Int.max_value()) -> Event? {
 
   @now = min(@next_retry, deadline)
   if @now < @next_retry { return none }
+  spec before = self
+  for id in 0..@nodes.size {
+    invariant only_retried(before, self)
+    invariant every done in 0..id { has_retried(before, self, done) }
+
+    @retry(id)
+  }
+
   @next_retry += retry_interval
-  for id in 0..@nodes.size { @retry(id) }
   :retried
 }
 
@@ -180,6 +200,7 @@ pub fn Cluster.is_settled(self) -> Bool {
 }
 
 fn Cluster.deliver(edit self) -> Event {
+  proved require @network.next_due() == @now
   claim if result is :delivered(_, reaction) and reaction.confirmed is some(record) {
     @majority_has_stored(record)
   }
@@ -194,18 +215,32 @@ fn Cluster.deliver(edit self) -> Event {
     }
   }
 
+  prove every record: Record {
+    if was_written(old @nodes, record) { was_written(@nodes, record) }
+  }
+
+  prove was_written(@nodes, record_in(envelope.message))
+
   if reaction.reply is some(reply) { @network.send(reply, @now) }
   prove if reaction.confirmed is some(record) { @status(envelope.to, record) == :confirmed }
   :delivered(envelope, reaction)
 }
 
 fn Cluster.retry(edit self, id: NodeId) {
+  require id < @nodes.size
+  claim has_retried(old self, self, id) and only_retried(old self, self)
+
   if not @down.has(id) { send_all(edit @network, @nodes[id].retry(), @now) }
 }
 
 fn send_all(edit network: Network, envelopes: [Envelope], now: Int) {
   claim every envelope: Envelope {
     if network.carries(envelope) { envelopes.has(envelope) or (old network).carries(envelope) }
+  }
+
+  claim only_sent(old network, network, now)
+  claim if network.is_calm() {
+    every envelope in envelopes { network.arrives_by(envelope, now + 1) }
   }
 
   for envelope in envelopes { network.send(envelope, now) }

@@ -64,6 +64,17 @@ test "a coordinator that can reach no owner gets its receipts through a fallback
   expect cluster.status(4, cleaning) == :confirmed and cluster.is_settled()
 }
 
+test "a record that's lost just after a retry takes all of the 42 ticks" {
+  var cluster = Cluster.new(five_nodes, 1)
+  cluster.apply(:weather(Weather { loss: 100 }))
+  cluster.write(4, cleaning)
+  cluster.apply(:end_faults)
+  cluster.wait(41)
+  expect cluster.status(4, cleaning) == :provisional
+  cluster.wait(1)
+  expect cluster.status(4, cleaning) == :confirmed
+}
+
 // Watches a run from outside, and tests the spec's rules on the disks after every event. It doesn't
 // use the nodes' receipts, or their idea of a majority.
 type Auditor {
@@ -116,9 +127,12 @@ fn Auditor.check(self) {
 fn Auditor.end_faults_and_check(edit self) {
   @cluster.apply(:end_faults)
 
+  ended = @cluster.now
+  while @step(ended + 42) {}
+  expect @confirmed == @written
+
   // This allows for the slowest message, and then a few rounds of retries.
-  deadline = @cluster.now + 200
-  while @step(deadline) {}
+  while @step(ended + 200) {}
   expect @cluster.is_settled() and @confirmed == @written and @hints.is_empty()
   for (_, record) in @written {
     expect @cluster.holders(record) == @cluster.layout.owners(record.object).sorted()

@@ -1,8 +1,11 @@
 // Plays steps on a cluster, and prints what happens.
 import printf
-import ./cluster { Cluster, NodeIsDown, Upset, forgets_nothing, was_written }
+import ./cluster {
+  Cluster, NodeIsDown, Upset, catch_up_ticks, catches_up, confirms_everything, forgets_nothing,
+  has_caught_up, is_stored, ran_undisturbed, was_written,
+}
 import ./layout { Layout, NodeId }
-import ./message { Envelope, Record, clash }
+import ./message { Envelope, Record, Replica, clash }
 import ./node { Reaction }
 import ./report
 import ./script { Step, has_no_clash }
@@ -103,9 +106,32 @@ fn Session.apply(edit self, upset: Upset) {
 }
 
 fn Session.wait(edit self, ticks: u32) {
+  claim @cluster.now == old @cluster.now + ticks
+  claim if ticks > catch_up_ticks { has_caught_up(old @cluster, @cluster) }
+
+  // Once the outages end, every record reaches all of its owners and is confirmed.
+  claim if ticks > catch_up_ticks and (old @cluster).has_no_faults() {
+    every node in @cluster.nodes {
+      every record in node.disk.accepted {
+        if node.status(record) returns status {
+          status == :confirmed and every owner in @cluster.layout.owners(record.object) {
+            is_stored(@cluster.nodes, Replica { record, owner })
+          }
+        }
+      }
+    }
+  }
+
   deadline = @cluster.now + ticks
   while @advance(deadline) {
-    invariant forgets_nothing(old @cluster, @cluster)
+    invariant ran_undisturbed(old @cluster, @cluster)
+  }
+
+  proof {
+    if ticks > catch_up_ticks {
+      catches_up(old @cluster, @cluster)
+      if (old @cluster).has_no_faults() { confirms_everything(old @cluster, @cluster) }
+    }
   }
 }
 
@@ -124,6 +150,8 @@ fn Session.recover(edit self) {
 
 // Runs the next event, or returns false if there's none by the deadline.
 fn Session.advance(edit self, deadline: Int) -> Bool {
+  claim ran_undisturbed(old @cluster, @cluster) and (result or @cluster.now == deadline)
+
   event = @cluster.step(deadline) else return false
   if event is :delivered(envelope, reaction) {
     if @is_tracing { @trace_delivery(envelope) }

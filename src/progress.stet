@@ -1,0 +1,159 @@
+// Proves that the work gets done, and by when. Nothing here is ever run.
+//
+// Each copy that's owed to an owner has a tick by which it will be there, judging by where it is
+// now. No event puts that tick off, and the clock can't pass it, so the copy arrives.
+part of cluster
+
+// A coordinator lets one retry go by, sends at the next, and has its receipt two ticks later. This
+// is README.md's promise, so it's written out and doesn't follow `retry_interval`.
+pub const catch_up_ticks = 42
+
+// Says that two nodes can talk, whatever else is down or cut.
+pub spec fn Cluster.can_talk(self, a: NodeId, b: NodeId) -> Bool {
+  @network.is_calm() and not (@down.has(a) or @down.has(b) or @network.is_cut(a, b))
+}
+
+pub spec fn Cluster.has_no_faults(self) -> Bool {
+  every a: NodeId {
+    every b: NodeId { @can_talk(a, b) }
+  }
+}
+
+// Says that each coordinator and fallback has got its copies to every owner that it could talk to.
+pub spec fn has_caught_up(earlier: Cluster, later: Cluster) -> Bool {
+  every id, was in earlier.nodes {
+    (every replica in was.disk.awaited {
+      if earlier.can_talk(id, replica.owner) { later.nodes[id].disk.receipts.has(replica) }
+    })
+      and every replica, _ in was.disk.hints {
+        if earlier.can_talk(id, replica.owner) { is_stored(later.nodes, replica) }
+      }
+  }
+}
+
+// Says that time may have passed, but that nobody has written a record or changed a fault.
+pub spec fn ran_undisturbed(earlier: Cluster, later: Cluster) -> Bool {
+  opaque
+  keeps_schedule(earlier, later)
+    and forgets_nothing(earlier, later)
+    and every id, was in earlier.nodes {
+      identical(later.nodes[id].disk.accepted, was.disk.accepted)
+    }
+}
+
+pub proof fn runs_join(first: Cluster, second: Cluster, third: Cluster) {
+  about ran_undisturbed(first, second), ran_undisturbed(second, third)
+  claim if ran_undisturbed(first, second) and ran_undisturbed(second, third) {
+    ran_undisturbed(first, third)
+  }
+}
+
+pub proof fn catches_up(earlier: Cluster, later: Cluster) {
+  require ran_undisturbed(earlier, later), later.now > earlier.now + catch_up_ticks
+  claim has_caught_up(earlier, later)
+
+  tick = earlier.now + catch_up_ticks
+  prove every id, was in earlier.nodes {
+    every replica in was.disk.awaited {
+      if earlier.can_talk(id, replica.owner) {
+        earlier.has_receipt_by(id, replica, tick)
+          and later.has_receipt_by(id, replica, tick)
+          and not later.nodes[id].disk.awaited.has(replica)
+          and later.nodes[id].disk.accepted.has(replica.record)
+      }
+    }
+  }
+
+  prove every id, was in earlier.nodes {
+    every replica, _ in was.disk.hints {
+      if earlier.can_talk(id, replica.owner) {
+        earlier.hands_over_by(id, replica, tick) and later.hands_over_by(id, replica, tick)
+      }
+    }
+  }
+}
+
+pub proof fn confirms_everything(earlier: Cluster, later: Cluster) {
+  require ran_undisturbed(earlier, later), has_caught_up(earlier, later), earlier.has_no_faults()
+  claim every node in later.nodes {
+    every record in node.disk.accepted {
+      node.status(record) == :confirmed and every owner in later.layout.owners(record.object) {
+        is_stored(later.nodes, Replica { record, owner })
+      }
+    }
+  }
+
+  prove every id, node in later.nodes {
+    every record in node.disk.accepted {
+      every owner in later.layout.owners(record.object) {
+        earlier.can_talk(id, owner)
+          and earlier.nodes[id].disk.accepted.has(record)
+          and node.disk.receipts.has(Replica { record, owner })
+      }
+    }
+  }
+}
+
+// Says that the owner's receipt will be on the coordinator's disk by this tick.
+spec fn Cluster.has_receipt_by(self, id: NodeId, replica: Replica, tick: Int) -> Bool {
+  receipt = Envelope { from: replica.owner, to: id, message: :stored(replica.record) }
+  not @nodes[id].disk.awaited.has(replica)
+    or @network.arrives_by(receipt, tick)
+    or @network.arrives_by(delivery(id, replica), tick - 1)
+    or (@nodes[id].is_chasing(replica) and @next_retry + 2 <= tick)
+    or @next_retry + retry_interval + 2 <= tick
+}
+
+// Says that a fallback's copy will be on its owner's disk by this tick.
+spec fn Cluster.hands_over_by(self, id: NodeId, replica: Replica, tick: Int) -> Bool {
+  is_stored(@nodes, replica)
+    or @network.arrives_by(delivery(id, replica), tick)
+    or (@nodes[id].disk.hints.has(replica) and @next_retry + 1 <= tick)
+}
+
+// Says that the faults are as they were, and that whatever was due by some tick still is.
+spec fn keeps_schedule(earlier: Cluster, later: Cluster) -> Bool {
+  later.layout == earlier.layout
+    and identical(later.down, earlier.down)
+    and has_same_faults(earlier.network, later.network)
+    and every id in 0..earlier.nodes.size {
+      every replica: Replica {
+        every tick: Int {
+          if earlier.can_talk(id, replica.owner)
+              and earlier.layout.owners(replica.record.object).has(replica.owner) {
+            (not earlier.has_receipt_by(id, replica, tick)
+                or later.has_receipt_by(id, replica, tick))
+              and (not earlier.hands_over_by(id, replica, tick)
+                or later.hands_over_by(id, replica, tick))
+          }
+        }
+      }
+    }
+}
+
+// Says that a node has sent again all that was due, if it's up and the weather is calm.
+spec fn has_retried(earlier: Cluster, later: Cluster, id: NodeId) -> Bool {
+  was = earlier.nodes[id]
+  earlier.down.has(id)
+    or not earlier.network.is_calm()
+    or ((every replica in was.disk.awaited {
+      later.nodes[id].is_chasing(replica)
+        and (not was.is_chasing(replica)
+          or later.network.arrives_by(delivery(id, replica), later.now + 1))
+    })
+      and every replica, _ in was.disk.hints {
+        later.network.arrives_by(delivery(id, replica), later.now + 1)
+      })
+}
+
+// Says that nodes have sent messages and begun to chase owners, and that nothing else has changed.
+spec fn only_retried(earlier: Cluster, later: Cluster) -> Bool {
+  (later.layout, later.now, later.next_retry) == (earlier.layout, earlier.now, earlier.next_retry)
+    and identical(later.down, earlier.down)
+    and only_sent(earlier.network, later.network, earlier.now)
+    and every id, was in earlier.nodes {
+      identical(later.nodes[id].disk, was.disk) and every replica in was.disk.awaited {
+        if was.is_chasing(replica) { later.nodes[id].is_chasing(replica) }
+      }
+    }
+}
