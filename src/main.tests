@@ -50,6 +50,43 @@ test "a trace shows each message, and a node that's down takes no record" with s
   })
 }
 
+test "a trace follows a copy through a fallback" with scenarios {
+  input = "cut 4 0\nwrite 4 T1 a Waxed\nwait 64\n"
+  stdout = """
+        0  the link between nodes 4 and 0 is cut
+        0  node 4 reports T1 provisional (receipts from 0 of 1 owners)
+       41    4 -> 1: hold T1 for 0
+       41  fallback 1 holds T1 for owner 0
+       42    1 -> 4: held T1 for 0
+       61    1 -> 0: store T1
+       61  owner 0 stores T1
+       61    4 -> 1: hold T1 for 0
+       62    0 -> 1: stored T1
+       62  fallback 1 drops T1, which owner 0 has acknowledged
+       62    1 -> 4: held T1 for 0
+       63    1 -> 4: handed over T1 to 0
+       63  node 4 reports T1 confirmed (receipts from 1 of 1 owners)
+       64  messages: 10 sent, 0 repeated, 3 lost
+
+    """
+  with_tool(() => {
+    expect run_command("run - --trace --owners 1", input: input) == CommandResult { stdout }
+  })
+}
+
+test "a conservator who writes again hears \"confirmed\" again, even after crashes" with scenarios {
+  input = "write 4 T1 a Waxed\nwait 2\ncrash 0\ncrash 1\ncrash 4\nrestart 4\nwrite 4 T1 a Waxed\n"
+  ending = """
+        2  node 4 restarts
+        2  node 4 reports T1 confirmed (receipts from 3 of 3 owners)
+        2  messages: 6 sent, 0 repeated, 0 lost
+
+    """
+  with_tool(() => {
+    expect run_command("run -", input: input).stdout.ends_with(ending)
+  })
+}
+
 test "a script can't put control characters on the terminal" with scenarios {
   with_tool(() => {
     played = run_command("run -", input: "write 0 T\u{1b}1 a\u{1b} b\u{1b}\nrecover\nstatus\ndisks")

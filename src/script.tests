@@ -43,6 +43,8 @@ test "a bad line is refused with its number" {
     ("crash -1", Problem.no_such_node),
     ("restart", Problem.no_such_node),
     ("cut 1 1", Problem.same_node),
+    ("write 0", Problem.bad_write),
+    ("write 0 T2", Problem.bad_write),
     ("write 0 T2 vase", Problem.bad_write),
     ("write 0 T1 vase Waxed the glaze", Problem.reference_taken),
     ("write 0 T1 bowl Cleaned the glaze", Problem.reference_taken),

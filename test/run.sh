@@ -13,7 +13,16 @@ awk '
   }
   $4 == "reports" && $6 == "confirmed" {
     if (copies[$5] < 2) refuse("confirmed without a majority")
-    confirmed[$5]
+    confirmed[$5]; told[$3, $5]
+  }
+  $4 == "reports" && $6 == "provisional" && (($3, $5) in told) { refuse("taken back") }
+
+  # A table has a reference, an object and a status at the start of each row.
+  $1 == "reference" { tables++ }
+  $1 ~ /^T[0-9]+$/ {
+    if ((tables, $1) in listed) refuse("listed twice")
+    listed[tables, $1]; rows++
+    if (($3 == "confirmed") != ($1 in confirmed)) refuse("the table and the story disagree")
   }
   $2 == "fallback" && $4 == "holds" { held++; hints++ }
   $2 == "fallback" && $4 == "drops" {
@@ -23,6 +32,7 @@ awk '
   }
   END {
     if (failed) exit 1
+    if (tables != 2 || rows != 100000) refuse("the tables leave records out")
     for (reference in confirmed) if (copies[reference] == 3) complete++
     if (complete != 50000 || held == 0 || hints != 0) refuse("the storm left work undone")
   }
