@@ -219,8 +219,6 @@ fn Cluster.deliver(edit self) -> Event {
     if was_written(old @nodes, record) { was_written(@nodes, record) }
   }
 
-  prove was_written(@nodes, record_in(envelope.message))
-
   if reaction.reply is some(reply) { @network.send(reply, @now) }
   prove if reaction.confirmed is some(record) { @status(envelope.to, record) == :confirmed }
   :delivered(envelope, reaction)

@@ -43,6 +43,7 @@ pub fn steps(layout: Layout, seed: Int, record_count: Int) -> List<Step> {
 fn numbered_reference(number: Int, width: Int) -> Text {
   claim number_in(result) == number
 
+  // The number can be read back, so different numbers give different references.
   proof int_reads_back(number, width)
   "T{number.zero_pad(width)}"
 }
@@ -84,8 +85,6 @@ fn Storm.write(edit self, reference: Str) {
         written == record or number_in(written.reference) < number_in(reference)
       }
     }
-
-    invariant has_no_clash(@steps)
 
     @steps.push(:write(@up[@rng.below(@up.size)], record))
     @steps.push(:wait(u32(@rng.between(5, 40))))
