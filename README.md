@@ -35,25 +35,48 @@ and moves to the next fallback if that one is silent too. The fallback sends the
 acknowledges it, and then passes the receipt on.
 
 The nodes' rules are in src/node.stet, the network is in src/network.stet, and src/cluster.stet joins them.
+src/progress.stet has the proof that the work gets done in time.
 
 ## What's proved
-For any size of cluster, and any order of losses, delays, repeats, cuts and crashes:
-- A record is confirmed only if more than half of its distinct owners really have it on their disks.
-  Copies on fallbacks don't count.
-- A fallback drops a copy and its hint only on the intended owner's own receipt, and by then that
-  owner has the record. Until then, each of the fallback's retries sends it again.
-- An owner's first delivery of a record adds one record to its disk, and a repeat changes nothing.
-- No stored record is ever lost, and no coordinator takes a confirmation back.
-- If `recover` finishes, every record that was accepted is on all of its owners, and no hints are left.
+These hold for any size of cluster, and any order of losses, delays, repeats, cuts and crashes. The
+numbers are those of the rules in NOTES.md.
+- **Confirming (1, 2).** A record is confirmed only if more than half of its distinct owners really have
+  it on their disks. Copies on fallbacks don't count. A coordinator confirms it as soon as it has that
+  many receipts, and not before.
+- **Hints (3).** A fallback takes each copy that it's asked to hold for an owner. It drops the copy and
+  its hint only on that owner's own receipt, and by then the owner has the record. Until then, each of
+  its retries sends the copy again, and afterward it passes the receipt on.
+- **No duplicates (4).** An owner's first delivery of a record adds one record to its disk, and a repeat
+  changes nothing. Every stored or hinted copy is, word for word, a record that some node was handed.
+  No script that's accepted, and no storm, uses one reference for two records, so no two stored records
+  share one unless they're the same. The `status` table has exactly one row for each record.
+- **Nothing is taken back (5).** No stored record is ever lost, and no coordinator takes a confirmation
+  back. A row of the `status` table says confirmed exactly when one of its coordinators does, so no
+  later table takes that back either.
+- **The work gets done (6).** From its second retry on, a coordinator sends an unanswered copy to its
+  owner every time, and also asks a fallback to hold it, if the record has one other than itself.
+  - Say that the network has stopped losing and delaying messages, and that a coordinator or a fallback
+    is up and linked to an owner that's up. After `wait 43` or longer, that owner has every copy that the
+    node owed it when the wait began, and a coordinator has its receipts. Other nodes may still be down.
+  - If there are no faults left at all, then after that wait every record is on all of its owners, and
+    is confirmed by each node that took it.
+  - If `recover` finishes, the same is true, and no hints are left.
 
-The proofs take it that nodes don't lie and that disks don't fail, as the simulation does.
+The proofs take it that nodes don't lie and that disks don't fail, as the simulation does. They're about
+steps that finish, so they don't rule out a panic, an endless loop or running out of memory. They stop at
+the nodes' answers and the table's cells, before anything is printed.
 
 ## What's only tested
-- That the work gets done: coordinators retry, fallbacks are asked and take copies, a record is
-  confirmed as soon as a majority's receipts arrive, and `recover` finishes. Generated faults test
-  this, with every disk audited after every event.
-- That the network loses, delays and repeats as much as it's told to.
-- Reading scripts, and the printed story and tables, including that each treatment has one row.
-  test/run.sh audits the story of a storm of 50,000 records.
+- That `wait` and `recover` finish. Generated faults test that the cluster settles within 200 ticks of
+  their end, when delays are at most 90, with every disk audited after every event.
+- The whole of a handoff, while a coordinator can't reach an owner: that its request is put on the
+  network, that it moves on from a silent fallback, and that the receipt gets back to it.
+- That each node is either an owner or a fallback of an object, and that objects are spread evenly.
+- That the network loses, delays and repeats as much as it's told to, and that `crash`, `restart`,
+  `cut` and `mend` act on the nodes that they name.
+- That a good script is accepted, and is read and played as written, and that a storm writes as many
+  records as it's asked to.
+- The printed story, the table of disks, and the `status` table's layout and its columns of nodes.
+  test/run.sh audits the story and the tables of a storm of 50,000 records.
 
 A storm of a million records takes about 25 seconds and 2 GB.
