@@ -36,6 +36,22 @@ test "a treatment may be written again, and spacing doesn't make it a different 
   expect parse(source, five_nodes) == [Step.write(4, cleaning), :write(0, cleaning)]
 }
 
+test "a space that was pasted from a document is a space like any other" {
+  space = each("\u{a0}", "\u{202f}", "\u{3000}", "\u{b}")
+  line = "write 4 T1 vase Cleaned the glaze"
+  pasted = each(
+    "write 4 T1 vase{space}Cleaned the glaze",
+    "write 4 T1{space} vase Cleaned the glaze",
+    "write 4 T1 vase Cleaned{space}the glaze{space}",
+    "{space}\n{space}# A comment.\n{line}",
+  )
+  expect parse("{pasted}\n{line}", five_nodes) == [Step.write(4, cleaning), :write(4, cleaning)]
+  expect parse("write 4 T1 vase {space}", five_nodes) fails BadLine {
+    number: 1,
+    problem: :bad_write,
+  }
+}
+
 test "a bad line is refused with its number" {
   (line, problem) = each(
     ("explode 1", Problem.unknown_step),
