@@ -1,4 +1,5 @@
 // Reads a script, which says what happens to the cluster, with one step on each line.
+import unicode
 import ./cluster { Upset }
 import ./layout { Layout, NodeId }
 import ./message { Record, clash }
@@ -46,7 +47,7 @@ pub fn parse(source: [u8], layout: Layout) -> List<Step> {
     }
 
     number += 1
-    line = bytes.trim().utf8() else fail BadLine { number, problem: :not_utf8 }
+    line = unicode.trim(bytes.utf8() else fail BadLine { number, problem: :not_utf8 })
     if line.is_empty() or line.starts_with("#") { continue }
     step = parse_step(line, layout) catch problem { fail BadLine { number, problem } }
     if step is :write(_, record)
@@ -61,7 +62,7 @@ pub fn parse(source: [u8], layout: Layout) -> List<Step> {
 }
 
 fn parse_step(line: Str, layout: Layout) -> Step {
-  var words = Words { left: line.words().list().reversed(), node_count: layout.node_count }
+  var words = Words { left: unicode.words(line).reversed(), node_count: layout.node_count }
   step: Step = match words.left.pop() else "" {
     "write" => :write(words.node(), words.record())
     "crash" => :upset(:crash(words.node()))
