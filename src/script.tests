@@ -78,6 +78,9 @@ test "a bad line is refused with its number" {
 expect parse([0xff], five_nodes) fails BadLine { number: 1, problem: :not_utf8 }
 expect parse("\u{feff}status", five_nodes) == [Step.status]
 
+expect parse("# A comment.\rwrite 4 T1 vase Cleaned the glaze\rstatus\r", five_nodes)
+  == [Step.write(4, cleaning), :status]
+
 type Pick = Int where 0 <= it <= 2
 
 test "a script is refused at its first clash, and only if it has one" (
