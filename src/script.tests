@@ -101,3 +101,20 @@ test "a script is refused at its first clash, and only if it has one" (
     expect parse(source, five_nodes) == expected
   }
 }
+
+test "each line is one step with its own number, however the lines end" (
+  lines: List<(Pick, Pick)>,
+) {
+  var source = "", expected = List<Step>()
+  for (kind, ending) in lines {
+    source.add(["write 4 T1 vase Cleaned the glaze", "# A comment.", " "][kind])
+    source.add(["\n", "\r\n", "\r"][ending])
+    if kind == 0 { expected.push(:write(4, cleaning)) }
+  }
+
+  expect parse(source, five_nodes) == expected
+  expect parse("{source}explode", five_nodes) fails BadLine {
+    number: lines.size + 1,
+    problem: :unknown_step,
+  }
+}
