@@ -23,6 +23,7 @@
 - A script is refused, before any of it is played, if it uses one reference for two different treatments.
 - A reference and an object are one word each, and are compared exactly. Spacing in a treatment is ignored.
   Any Unicode space separates words, including a no-break space.
+- A script's lines may end in LF, CR LF or CR. A `#` after the start of a line is just part of a word.
 - Half of the owners isn't a majority, so 4 owners need 3 receipts.
 - A coordinator is never its own fallback. If no other node can be one, it just retries the owners.
 - A coordinator that missed a receipt may hand a fallback a copy that's already been delivered. It's

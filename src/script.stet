@@ -40,8 +40,10 @@ pub spec fn has_no_clash(steps: [Step]) -> Bool {
 pub fn parse(source: [u8], layout: Layout) -> List<Step> {
   claim if succeeds { has_no_clash(result) }
 
+  text =
+    (source.strip_prefix(byte_order_mark) else source).replace("\r\n", "\n").replace("\r", "\n")
   var steps = List<Step>(), by_reference = Map<Text, Record>(), number = 0
-  for bytes in (source.strip_prefix(byte_order_mark) else source).split('\n') {
+  for bytes in text.split('\n') {
     invariant every step in steps {
       if step is :write(_, record) { by_reference.get(record.reference) == record }
     }
