@@ -94,6 +94,14 @@ test "a script can't put control characters on the terminal" with scenarios {
   })
 }
 
+test "a reference pasted with an invisible mark doesn't list its treatment twice" with scenarios {
+  input = "write 0 T1 a Waxed\nwrite 1 T1\u{200e} a Waxed\nrecover\nstatus\n"
+  stderr = "handoff: line 2: this reference looks like an earlier one, but its characters differ\n"
+  with_tool(() => {
+    expect run_command("run -", input: input) == CommandResult { exit_code: 1, stderr }
+  })
+}
+
 test "nothing is played if the script is wrong or missing" with scenarios {
   with_tool(() => {
     stderr = "handoff: line 2: a link needs two different nodes\n"
