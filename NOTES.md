@@ -21,6 +21,8 @@
 - A record that's written again at another node is provisional there, until that node has receipts of
   its own. The `status` table calls it confirmed once any of its coordinators has.
 - A script is refused, before any of it is played, if it uses one reference for two different treatments.
+  It's also refused if two references differ only in invisible or unprintable characters, or in how an
+  accent was typed.
 - A reference and an object are one word each, and are compared exactly. Spacing in a treatment is ignored.
   Any Unicode space separates words, including a no-break space.
 - A script's lines may end in LF, CR LF or CR. A `#` after the start of a line is just part of a word.

@@ -22,6 +22,7 @@ pub table Problem | message: LogLine {
   same_node       | "a link needs two different nodes"
   bad_write       | "expected write NODE REFERENCE OBJECT TREATMENT"
   reference_taken | "an earlier line uses this reference for a different treatment"
+  lookalike       | "this reference looks like an earlier one, but its characters differ"
   bad_weather     | "expected a loss and a repeat rate from 0 to 100, and a delay from 1 to 65535"
   bad_ticks       | "expected a number of ticks, from 0 to 4294967295"
   extra_words     | "there are too many words for this step"
@@ -42,25 +43,38 @@ pub fn parse(source: [u8], layout: Layout) -> List<Step> {
 
   text =
     (source.strip_prefix(byte_order_mark) else source).replace("\r\n", "\n").replace("\r", "\n")
-  var steps = List<Step>(), by_reference = Map<Text, Record>(), number = 0
+  var steps = List<Step>(), by_look = Map<Text, Record>(), number = 0
   for bytes in text.split('\n') {
     invariant every step in steps {
-      if step is :write(_, record) { by_reference.get(record.reference) == record }
+      if step is :write(_, record) { by_look.get(look_of(record.reference)) == record }
     }
 
     number += 1
     line = unicode.trim(bytes.utf8() else fail BadLine { number, problem: :not_utf8 })
     if line.is_empty() or line.starts_with("#") { continue }
     step = parse_step(line, layout) catch problem { fail BadLine { number, problem } }
-    if step is :write(_, record)
-        and by_reference.get_or_insert(record.reference, record) != record {
-      fail BadLine { number, problem: :reference_taken }
+    if step is :write(_, record) {
+      first = by_look.get_or_insert(look_of(record.reference), record)
+      if first.reference != record.reference { fail BadLine { number, problem: :lookalike } }
+      if first != record { fail BadLine { number, problem: :reference_taken } }
     }
 
     steps.push(step)
   }
 
   steps
+}
+
+// Returns what a reader can make out of a reference. Two that look the same would read as one
+// treatment that's listed twice. U+FFFD goes too, since it's printed for any unsafe character.
+fn look_of(reference: Str) -> Text {
+  var legible = ""
+  for c in reference.chars {
+    is_hidden = unicode.is_default_ignorable(c) or c.is_unsafe_to_print() or c == '\u{fffd}'
+    if not is_hidden { legible.push_char(c) }
+  }
+
+  unicode.nfc(legible)
 }
 
 fn parse_step(line: Str, layout: Layout) -> Step {
