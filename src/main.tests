@@ -20,6 +20,13 @@ test "an impossible cluster is refused" with scenarios {
   })
 }
 
+test "a cluster with more nodes than can be numbered is refused" with scenarios {
+  with_tool(() => {
+    refused = run_command("run - --nodes {Int.max_value()}", input: "crash {Int.max_value() - 1}")
+    expect refused.exit_code == 2 and refused.stderr.contains("--nodes")
+  })
+}
+
 const outage: [u8] = embed "../examples/outage.txt"
 const outage_output: [u8] = embed "../examples/outage.out"
 
