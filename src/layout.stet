@@ -2,6 +2,7 @@
 //
 // The nodes form a ring. An object's name picks a place on it, the next few nodes are its owners,
 // and the rest are its fallbacks. Outages play no part in this, so the owners never change.
+must only panic explicitly
 
 pub type NodeId = Size
 pub type Count = Int where it >= 1

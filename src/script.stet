@@ -1,4 +1,6 @@
 // Reads a script, which says what happens to the cluster, with one step on each line.
+must only panic explicitly
+
 import unicode
 import ./cluster { Upset }
 import ./layout { Layout, NodeId }
