@@ -5,7 +5,7 @@
 must only panic explicitly
 
 pub type NodeId = Size
-pub type Count = Int where it >= 1
+pub type Count = Int where 1 <= it <= 1 << 56  // the largest Size, so that every node has a NodeId
 
 pub data Layout { node_count: Count, owner_count: Count } where owner_count <= node_count
 

@@ -106,7 +106,7 @@ fn parse_step(line: Str, layout: Layout) -> Step {
 }
 
 // The words of a line that haven't been read yet, with the next one last.
-type Words { left: List<Str>, node_count: Int }
+type Words { left: List<Str>, node_count: Size }
 
 fn Words.number(edit self) -> Int? { (try @left.pop()).to_int() }
 
