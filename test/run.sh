@@ -47,3 +47,7 @@ awk '
 test "$(sed '/all faults end/q' backlog | grep -c 'fallback 3 holds')" = 10000
 test "$(sed '/all faults end/q' backlog | grep -c confirmed)" = 0
 test "$(grep -c confirmed backlog)" = 5000
+
+# The longest wait is over at once when there's nothing left to do.
+printf 'write 4 T1 amphora Dusted\nwait 4294967295\n' | timeout 30 "$PROGRAM" run - --nodes 1000 > idle
+test "$(tail -n 1 idle)" = '4294967295  messages: 6 sent, 0 repeated, 0 lost'
