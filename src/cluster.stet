@@ -159,6 +159,9 @@ pub fn Cluster.step(edit self, deadline: Int = Int.max_value()) -> Event? {
     @majority_has_stored(record)
   }
 
+  // With nothing to do, any length of time passes in one step.
+  claim if (old self).is_settled() { result is none }
+
   if @network.next_due() is some(due) and due <= min(@next_retry, deadline) {
     @now = due
     return @deliver()

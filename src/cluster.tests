@@ -75,6 +75,16 @@ test "a record that's lost just after a retry takes all of the 42 ticks" {
   expect cluster.status(4, cleaning) == :confirmed
 }
 
+test "retries fall on every 20th tick, however long the cluster was idle" {
+  idle = each(0, 1, 19, 20, 21, 999, 1000)
+  var cluster = Cluster.new(five_nodes, 1)
+  cluster.apply(:weather(Weather { loss: 100 }))
+  cluster.wait(idle)
+  cluster.write(4, cleaning)
+  expect cluster.step() is some(:retried)
+  expect cluster.now % 20 == 0 and idle < cluster.now <= idle + 20
+}
+
 // Watches a run from outside, and tests the spec's rules on the disks after every event. It doesn't
 // use the nodes' receipts, or their idea of a majority.
 type Auditor {
