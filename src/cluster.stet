@@ -151,7 +151,7 @@ pub fn Cluster.apply(edit self, upset: Upset) {
 }
 
 // Moves the clock to the next event and runs it. If there's none by `deadline`, stops there.
-pub fn Cluster.step(edit self, deadline: Int = Int.max_value()) -> Event? {
+pub fn Cluster.step(edit self, deadline: Int) -> Event? {
   require deadline >= @now
   claim ran_undisturbed(old self, self)
   claim old @now <= @now <= deadline and (result is not none or @now == deadline)
@@ -165,6 +165,12 @@ pub fn Cluster.step(edit self, deadline: Int = Int.max_value()) -> Event? {
   if @network.next_due() is some(due) and due <= min(@next_retry, deadline) {
     @now = due
     return @deliver()
+  }
+
+  if @is_settled() {
+    @now = deadline
+    @next_retry = deadline - deadline.floor_mod(retry_interval) + retry_interval
+    return none
   }
 
   @now = min(@next_retry, deadline)

@@ -81,7 +81,7 @@ test "retries fall on every 20th tick, however long the cluster was idle" {
   cluster.apply(:weather(Weather { loss: 100 }))
   cluster.wait(idle)
   cluster.write(4, cleaning)
-  expect cluster.step() is some(:retried)
+  expect cluster.step(idle + 100) is some(:retried)
   expect cluster.now % 20 == 0 and idle < cluster.now <= idle + 20
 }
 
