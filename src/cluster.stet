@@ -3,7 +3,7 @@ part progress
 
 import ./layout { Layout, NodeId }
 import ./message { Envelope, Record, Replica, clash, delivery, is_receipt, record_in }
-import ./network { Network, Weather, has_same_faults, only_sent }
+import ./network { Network, Weather, has_same_faults, only_sent, only_set_link }
 import ./node { Node, Reaction, Status, keeps_everything }
 
 const retry_interval = 20  // ticks
@@ -134,6 +134,35 @@ pub fn Cluster.write(edit self, coordinator: NodeId, record: Record) {
 pub fn Cluster.apply(edit self, upset: Upset) {
   claim if upset is :end_faults { @has_no_faults() }
 
+  // Each upset starts or ends the fault that it names, and no other.
+  claim every id: NodeId {
+    @down.has(id)
+      == (upset == :crash(id)
+        or ((old @down).has(id) and upset != :restart(id) and upset != :end_faults))
+  }
+
+  claim match upset {
+    :cut(a, b) => only_set_link(old @network, @network, a, b, is_cut: true)
+    :mend(a, b) => only_set_link(old @network, @network, a, b, is_cut: false)
+    :crash(_) | :restart(_) | :weather(_) => every a: NodeId {
+      every b: NodeId { @network.is_cut(a, b) == (old @network).is_cut(a, b) }
+    }
+    :end_faults => true
+  }
+
+  claim if upset is :weather(weather) {
+    @network.weather == weather
+  } else {
+    upset == :end_faults or @network.weather == old @network.weather
+  }
+
+  // A crash loses the node's memory, and no upset touches a disk.
+  claim if upset is :crash(id) {
+    every replica: Replica { not @nodes[id].is_chasing(replica) }
+  }
+
+  claim every id, was in old @nodes { identical(@nodes[id].disk, was.disk) }
+
   match upset {
     :crash(id) => {
       @nodes[id].crash()
@@ -157,6 +186,11 @@ pub fn Cluster.step(edit self, deadline: Int) -> Event? {
   claim old @now <= @now <= deadline and (result is not none or @now == deadline)
   claim if result is some(:delivered(_, reaction)) and reaction.confirmed is some(record) {
     @majority_has_stored(record)
+  }
+
+  // Nothing reaches a node that's down, or crosses a link that's cut.
+  claim if result is some(:delivered(envelope, _)) {
+    not (@down.has(envelope.to) or @network.is_cut(envelope.from, envelope.to))
   }
 
   // With nothing to do, any length of time passes in one step.

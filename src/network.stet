@@ -19,7 +19,7 @@ pub data Packet { due: Int, order: Int, envelope: Envelope }
 
 pub type Network {
   rng: random.Rng,
-  weather: Weather = Weather {},
+  pub readonly weather: Weather = Weather {},
   cuts: Set<(NodeId, NodeId)> = Set(),
   packets: Heap<Packet> = Heap(),
   pub readonly traffic: Traffic = Traffic {},
@@ -40,6 +40,22 @@ pub spec fn Network.arrives_by(self, envelope: Envelope, tick: Int) -> Bool {
 pub spec fn Network.is_calm(self) -> Bool { @weather.loss == 0 and @weather.max_delay == 1 }
 
 pub spec fn Network.is_cut(self, a: NodeId, b: NodeId) -> Bool { @cuts.has(link(a, b)) }
+
+// Says that the link between a and b is now cut, or not, and that every other link is as it was.
+pub spec fn only_set_link(
+  earlier: Network,
+  later: Network,
+  a: NodeId,
+  b: NodeId,
+  is_cut: Bool,
+) -> Bool {
+  every x: NodeId {
+    every y: NodeId {
+      is_that_link = (x == a and y == b) or (x == b and y == a)
+      later.is_cut(x, y) == if is_that_link { is_cut } else { earlier.is_cut(x, y) }
+    }
+  }
+}
 
 // Says that the only change is more packets, and that none of those is due until after `now`.
 pub spec fn only_sent(earlier: Network, later: Network, now: Int) -> Bool {
@@ -112,6 +128,7 @@ pub fn Network.next_due(self) -> Int? {
 // Removes the next message, and returns it unless it's lost to a cut link or a node that's down.
 pub fn Network.arrive(edit self, down: Set<NodeId>) -> Envelope? {
   claim if result is some(envelope) { (old self).carries(envelope) and not down.has(envelope.to) }
+  claim if result is some(envelope) { not @is_cut(envelope.from, envelope.to) }
   claim every other: Envelope {
     if @carries(other) { (old self).carries(other) }
   }
