@@ -215,3 +215,49 @@ test "every node writes the same records at once, while each set of nodes crashe
   auditor.end_faults_and_check()
   expect auditor.stored.size == 9
 }
+
+type Failure = down(Few) | cut(Few, Few) | cut_from_coordinator(Few)
+
+test "whatever stays down or cut, a copy gets to its owner or waits on a fallback" (
+  owner_count: Few,
+  coordinator: Few,
+  number: Few,
+  failures: List<Failure>,
+) {
+  layout = Layout { node_count: 6, owner_count: owner_count + 1 }
+  record = Record { ..cleaning, object: "vase-{number}" }
+  var cluster = Cluster.new(layout, 1), down = Set<NodeId>(), cuts = Set<(NodeId, NodeId)>()
+  for failure in failures {
+    match failure {
+      :down(id) => if id != coordinator { down.add(id) }
+      :cut(a, b) => if a != b { cuts.add((a, b)) }
+      :cut_from_coordinator(id) => if id != coordinator { cuts.add((coordinator, id)) }
+    }
+  }
+
+  for id in down { cluster.apply(:crash(id)) }
+  for (a, b) in cuts { cluster.apply(:cut(a, b)) }
+  cluster.write(coordinator, record)
+  cluster.wait(200)  // long enough to ask every fallback in turn, and to hear back from the last
+
+  helpers = layout.fallbacks(record.object)
+    .filter(id => id != coordinator and reaches(coordinator, id, down, cuts))
+  for owner in layout.owners(record.object) {
+    replica = Replica { record, owner }
+    has_receipt = cluster.nodes[coordinator].disk.receipts.has(replica)
+    relays = helpers.count(id => reaches(id, owner, down, cuts))
+    if reaches(coordinator, owner, down, cuts) or 0 < relays == helpers.size {
+      expect has_receipt
+    } else if relays == 0 {
+      expect not cluster.holders(record).has(owner)
+    }
+
+    if not has_receipt and not helpers.is_empty() {
+      expect helpers.any(id => cluster.nodes[id].disk.hints.has(replica))
+    }
+  }
+}
+
+fn reaches(from: NodeId, to: NodeId, down: Set<NodeId>, cuts: Set<(NodeId, NodeId)>) -> Bool {
+  not (down.has(to) or cuts.has((from, to)) or cuts.has((to, from)))
+}
