@@ -135,3 +135,14 @@ test "the seed alone decides a storm" with scenarios {
     expect run_command("storm 5 --seed 7") == first and run_command("storm 5 --seed 8") != first
   })
 }
+
+test "a script's weather acts on its messages, as the seed decides" with scenarios {
+  repeats = "weather 0 100 1\nwrite 4 T1 a Waxed\nwait 2\n"
+  delays = "weather 0 0 1000\nwrite 4 T1 a Waxed\nrecover\n"
+  with_tool(() => {
+    expect run_command("run -", input: repeats).stdout.ends_with("9 sent, 9 repeated, 0 lost\n")
+    first = run_command("run - --seed 7", input: delays)
+    expect run_command("run - --seed 7", input: delays) == first
+    expect run_command("run - --seed 8", input: delays) != first
+  })
+}

@@ -43,6 +43,18 @@ test "delays reorder messages, and lose none" {
   expect arrived != thousand and arrived.size == 1000 and Set.of(arrived) == Set.of(thousand)
 }
 
+test "delays take every value from 1 to the limit" {
+  max_delay = each(1, 2, 9, 50)
+  var network = network_with(Weather { max_delay: u16(max_delay) }), delays = Set<Int>()
+  for envelope in thousand { network.send(envelope, 0) }
+  while network.next_due() is some(due) {
+    delays.add(due)
+    _ = network.arrive(Set())
+  }
+
+  expect delays.keys() == List.filled_by(max_delay, at => at + 1)
+}
+
 test "a cut stops both directions of one link, until it's mended" {
   var network = Network.new(1)
   envelopes = [numbered(1, 0, 1), numbered(2, 1, 0), numbered(3, 0, 2)]
