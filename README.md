@@ -13,6 +13,7 @@ provisional until a majority of its owners have stored it.
 There are 5 nodes, numbered from 0, and 3 owners for each record, unless you say otherwise. The same
 seed gives the same run, and `--trace` prints each message that arrives. `run -` reads standard input.
 The exit code is 1 for a mistake in a script, and 2 for a bad option or a file that can't be read.
+It's 101 if the output can't be written, and 102 if memory runs out.
 
 A script has one step on each line, and a line that starts with `#` is a comment.
 
@@ -45,7 +46,8 @@ numbers are those of the rules in NOTES.md.
   many receipts, and not before.
 - **Hints (3).** A fallback takes each copy that it's asked to hold for an owner. It drops the copy and
   its hint only on that owner's own receipt, and by then the owner has the record. Until then, each of
-  its retries sends the copy again, and afterward it passes the receipt on.
+  its retries sends the copy again, and afterward it passes the receipt on to the coordinator that
+  last asked for it.
 - **No duplicates (4).** An owner's first delivery of a record adds one record to its disk, and a repeat
   changes nothing. Every stored or hinted copy is, word for word, a record that some node was handed.
   No script that's accepted, and no storm, uses one reference for two records, so no two stored records
@@ -53,14 +55,18 @@ numbers are those of the rules in NOTES.md.
 - **Nothing is taken back (5).** No stored record is ever lost, and no coordinator takes a confirmation
   back. A row of the `status` table says confirmed exactly when one of its coordinators does, so no
   later table takes that back either.
-- **The work gets done (6).** From its second retry on, a coordinator sends an unanswered copy to its
-  owner every time, and also asks a fallback to hold it, if the record has one other than itself.
+- **The work gets done (6).** From its second retry after it took the record or last crashed, a
+  coordinator sends an unanswered copy to its owner every time, and also asks a fallback to hold it, if
+  the record has one other than itself.
   - Say that the network has stopped losing and delaying messages, and that a coordinator or a fallback
     is up and linked to an owner that's up. After `wait 43` or longer, that owner has every copy that the
     node owed it when the wait began, and a coordinator has its receipts. Other nodes may still be down.
   - If there are no faults left at all, then after that wait every record is on all of its owners, and
     is confirmed by each node that took it.
   - If `recover` finishes, the same is true, and no hints are left.
+- **Faults.** A crash, a restart, a cut, a mend or a change of weather changes just the fault that it
+  names, and touches no disk. A crash wipes the node's memory. Nothing is delivered to a node that's down,
+  or over a link that's cut.
 
 The proofs take it that nodes don't lie and that disks don't fail, as the simulation does. They're about
 steps that finish, so they don't rule out a panic, an endless loop or running out of memory. They stop at
@@ -70,13 +76,17 @@ the nodes' answers and the table's cells, before anything is printed.
 - That `wait` and `recover` finish. Generated faults test that the cluster settles within 200 ticks of
   their end, when delays are at most 90, with every disk audited after every event.
 - The whole of a handoff, while a coordinator can't reach an owner: that its request is put on the
-  network, that it moves on from a silent fallback, and that the receipt gets back to it.
+  network, that it moves on from a silent fallback, and that the receipt gets back to it. Generated
+  crashes and cuts test this on 6 nodes.
 - That each node is either an owner or a fallback of an object, and that objects are spread evenly.
-- That the network loses, delays and repeats as much as it's told to, and that `crash`, `restart`,
-  `cut` and `mend` act on the nodes that they name.
+- That the network loses, delays and repeats as much as it's told to, and that a node that's down
+  sends nothing.
+- That a script is refused if two of its references look the same.
 - That a good script is accepted, and is read and played as written, and that a storm writes as many
   records as it's asked to.
 - The printed story, the table of disks, and the `status` table's layout and its columns of nodes.
   test/run.sh audits the story and the tables of a storm of 50,000 records.
 
-A storm of a million records takes about 25 seconds and 2 GB.
+On 5 nodes, a storm of a million records takes about 30 seconds and 2 GB. Large clusters are much
+slower: on 100 nodes, 8,000 records take about 20 seconds. A wait takes time in proportion to its ticks,
+unless nothing is left to deliver.
