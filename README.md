@@ -81,7 +81,8 @@ the nodes' answers and the table's cells, before anything is printed.
 - That each node is either an owner or a fallback of an object, and that objects are spread evenly.
 - That the network loses, delays and repeats as much as it's told to, and that a node that's down
   sends nothing.
-- That a script is refused if two of its references look the same.
+- That a script is refused if two of its references differ only in unseen characters, or in how an
+  accent was typed.
 - That a good script is accepted, and is read and played as written, and that a storm writes as many
   records as it's asked to.
 - The printed story, the table of disks, and the `status` table's layout and its columns of nodes.
