@@ -1,25 +1,9 @@
 # Notes
 
 ## Open questions about the spec
-- **What makes two writes the same treatment?** The spec doesn't say. Here the conservator gives each
-  treatment a reference, and two writes are the same treatment if the reference, the object and the
-  words all match, whichever nodes they were handed to. The same work done again needs a new reference.
-  The script reader is what refuses one reference for two treatments. The nodes would keep both, so real,
-  independent writers would need a rule for which one stands. `T1` with a Cyrillic T is a different reference.
-- **Is a record provisional if a majority holds it, but their receipts haven't arrived?** Here it is.
-  The node that took the record only reports what it knows.
-- **Should a coordinator try another fallback when its own can't reach the owner?** Here it stays with
-  one that answers. After `cut 4 0` and `cut 1 0`, with `--owners 1`, a record of `a` written at node 4
-  waits on node 1 until a link is mended, though node 2 could deliver it. Moving on would confirm it
-  sooner, and make more copies.
-- **How many fallbacks may hold one copy?** Here there's no limit. One lost or late answer moves the
-  coordinator on, and each fallback keeps its copy, so a long outage in bad weather puts it on all of them.
-  A storm of 8,000 records sends 49 million messages on 100 nodes, and 0.4 million on 5. A limit would
-  be cheaper, but could leave a copy with no fallback that's up.
-- **May an owner be a fallback for another owner?** Here it may not. So with `--nodes 3`, or when the
-  coordinator is the only other node, no hint is made, and a missing copy waits for its coordinator.
-- **How large may a cluster or a storm be?** Here the only limit is 2^56, so a huge `--nodes` or storm
-  runs out of memory. A stated limit would turn that into a refusal.
+- **Has a node "itself confirmed" a record that it has only listed in a history?** Here it hasn't: that
+  takes receipts of its own. So a later read there repairs the record if an answer lacks it, and a `write`
+  of it there is provisional at first, though `status` calls it confirmed.
 
 ## Rules that must always hold
 1. I'm told that my record is confirmed only once a majority of its distinct owners has stored it.
@@ -29,19 +13,33 @@
 4. No treatment appears twice, however often it's delivered.
 5. What an owner has stored stays stored, and a node that told me "confirmed" never takes it back.
 6. Once the outages end, every record reaches all of its owners and is confirmed.
+7. A history lists, once each, every treatment of the object that was confirmed anywhere, or listed in
+   any history, before the read started.
+8. A history lists only treatments of that object that a majority of its distinct owners has stored.
+9. Once the outages end, every open read finishes.
 
 ## Other rules
+- Two writes are the same treatment if the reference, the object and the words all match, whichever
+  nodes they were handed to. The same work done again needs a new reference.
+- A record is provisional at a node until the receipts arrive, even if a majority already holds it.
 - A node that's down takes no record. The run says so and goes on, and the conservator has to write it again.
 - A record that's written again at another node is provisional there, until that node has receipts of
-  its own. The `status` table calls it confirmed once any of its coordinators has.
+  its own. The `status` table calls it confirmed once any of its coordinators has, or a finished read
+  has listed it, whichever nodes are down.
 - A script is refused, before any of it is played, if it uses one reference for two different treatments.
   It's also refused if two references differ only in invisible or unprintable characters, or in how an
-  accent was typed.
+  accent was typed. `T1` with a Cyrillic T is a different reference. Only the script reader checks this.
+- A script is refused, at the later line, if an object that's read and one that's written differ only in
+  those ways. Two that are only written, or only read, may.
 - A reference and an object are one word each, and are compared exactly. Spacing in a treatment is ignored.
   Any Unicode space separates words, including a no-break space.
 - A script's lines may end in LF, CR LF or CR. A `#` after the start of a line is just part of a word.
 - Half of the owners isn't a majority, so 4 owners need 3 receipts.
-- A coordinator is never its own fallback. If no other node can be one, it just retries the owners.
+- An owner is never a fallback for another owner, and a coordinator is never its own fallback. If no
+  other node can be one, as with `--nodes 3`, no hint is made, and the coordinator just retries the owners.
+- A coordinator stays with a fallback that answers, even if that one can't reach the owner and another could.
+- Any number of fallbacks may hold one copy. One lost or late answer moves the coordinator on, and each
+  fallback keeps its copy.
 - After a restart, a coordinator lets one retry go by, and starts again from the first fallback. So one
   that never stays up for two retries sends nothing again.
 - A coordinator that missed a receipt may hand a fallback a copy that's already been delivered. It's
@@ -50,3 +48,20 @@
   itself takes one tick, whatever the weather.
 - The tables look at every disk, even on a node that's down. Nothing is saved between runs.
 - A delay is at most 65,535 ticks, and one wait at most 4,294,967,295.
+- A cluster or a storm has no limit but 2^56, so a huge one runs out of memory.
+
+### Reads
+- Every `read` step takes the next number, from 1, even if its node is down and it isn't started.
+- A node asks each owner, itself included, in the order of `place`. Fallbacks take no part. At every retry,
+  even the first, it asks again those that haven't answered: after its other messages, and by read number.
+- Only an owner's first answer to that very read counts. The first majority fixes the history, which is
+  every record in their answers.
+- A record needs repair if one of those answers lacks it and the node hasn't itself confirmed it. The node
+  becomes its coordinator, as on a `write`, but prints no provisional line.
+- A read finishes as soon as the node has confirmed all of those. Reads that finish together go by number.
+- A history goes by reference, character by character, a prefix first. Runs of the digits 0 to 9, of any
+  length, compare as numbers. Ties, such as T02 and T2, go as in `status`.
+- A read has no time limit. A crash ends the node's open reads for good, but their repairs go on after a
+  restart. The reads that a crash abandons, or that are open when the script ends, are named by number.
+- The promise about `wait 43` covers only what a node had taken when the wait began, and so not a repair
+  that starts during it.
