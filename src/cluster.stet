@@ -2,7 +2,7 @@
 part progress
 
 import ./layout { Layout, NodeId }
-import ./message { Envelope, Record, Replica, clash, delivery, is_receipt, record_in }
+import ./message { Envelope, Record, Replica, clash, delivery, is_receipt, mentions }
 import ./network { Network, Weather, has_same_faults, only_sent, only_set_link }
 import ./node { Node, Reaction, Status, keeps_everything }
 
@@ -48,7 +48,11 @@ pub type Cluster {
   }
 
   claim every envelope: Envelope {
-    if @network.carries(envelope) { was_written(@nodes, record_in(envelope.message)) }
+    every record: Record {
+      if @network.carries(envelope) and mentions(envelope.message, record) {
+        was_written(@nodes, record)
+      }
+    }
   }
 
   claim every method except [write] {

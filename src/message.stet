@@ -11,17 +11,25 @@ pub spec fn clash(a: Record, b: Record) -> Bool { a.reference == b.reference and
 // The copy of a record that's meant for one of its owners.
 pub data Replica { record: Record, owner: NodeId }
 
-pub type Message =
-  | store(Record)         // to an owner: keep this
-  | stored(Record)        // from an owner: it's on my disk
-  | hold(Replica)         // to a fallback: keep this until its owner has it
-  | held(Replica)         // from a fallback: it's on my disk, with its hint
-  | handed_over(Replica)  // from a fallback: its owner has sent me a receipt
+// A request for an object's history. No two share a number, so a late answer can't count for
+// another.
+pub data Read { number: Int, object: Text }
 
-pub spec fn record_in(message: Message) -> Record {
+pub type Message =
+  | store(Record)               // to an owner: keep this
+  | stored(Record)              // from an owner: it's on my disk
+  | hold(Replica)               // to a fallback: keep this until its owner has it
+  | held(Replica)               // from a fallback: it's on my disk, with its hint
+  | handed_over(Replica)        // from a fallback: its owner has sent me a receipt
+  | ask(Read)                   // to an owner: what do you have of this object?
+  | answer(Read, List<Record>)  // from an owner: all that's on my disk
+
+pub spec fn mentions(message: Message, record: Record) -> Bool {
   match message {
-    :store(record) | :stored(record) => record
-    :hold(replica) | :held(replica) | :handed_over(replica) => replica.record
+    :store(sent) | :stored(sent) => sent == record
+    :hold(replica) | :held(replica) | :handed_over(replica) => replica.record == record
+    :ask(_) => false
+    :answer(_, records) => records.has(record)
   }
 }
 
@@ -37,7 +45,7 @@ pub spec fn is_receipt(envelope: Envelope, replica: Replica) -> Bool {
   match envelope.message {
     :stored(record) => record == replica.record and envelope.from == replica.owner
     :handed_over(delivered) => delivered == replica
-    :store(_) | :hold(_) | :held(_) => false
+    :store(_) | :hold(_) | :held(_) | :ask(_) | :answer(_, _) => false
   }
 }
 

@@ -5,7 +5,7 @@
 // that the layout gives it, and a possible *fallback* for all the others.
 import ./layout { Layout, NodeId }
 import ./message {
-  Envelope, Message, Record, Replica, delivery, is_owners_receipt, is_receipt, record_in,
+  Envelope, Message, Read, Record, Replica, delivery, is_owners_receipt, is_receipt, mentions,
 }
 
 pub type Status = provisional | confirmed
@@ -18,6 +18,9 @@ pub data Disk {
 
   // The copies that are kept as a fallback, each with the coordinator that last asked for that.
   hints: Map<Replica, NodeId> = Map(),
+
+  // Where each object's records are in `records`, so that an answer needn't search them all.
+  positions: Map<Text, List<Size>> = Map(),
 }
 
 // What a message led to.
@@ -45,6 +48,8 @@ pub type Node {
 }
   // A copy that's kept for another node never gets among a node's own records.
   claim every record in @disk.records { @layout.owners(record.object).has(@id) }
+
+  claim is_indexed(@disk.records, @disk.positions)
 
   // A coordinator awaits every owner until it has that owner's receipt.
   claim every record in @disk.accepted {
@@ -96,6 +101,15 @@ pub spec fn keeps_everything(was: Disk, now: Disk) -> Bool {
   (every record in was.records { now.records.has(record) })
     and (every record in was.accepted { now.accepted.has(record) })
     and (every replica in was.receipts { now.receipts.has(replica) })
+}
+
+spec fn is_indexed(records: Set<Record>, positions: Map<Text, List<Size>>) -> Bool {
+  (every object, found in positions {
+    every at in found { at < records.size and records.key_at(at).object == object }
+  })
+    and every at in 0..records.size {
+      positions.get(records.key_at(at).object) is some(found) and found.has(at)
+    }
 }
 
 pub fn Node.new(id: NodeId, layout: Layout) -> Node { Node { id, layout, disk: Disk {} } }
@@ -155,8 +169,11 @@ pub fn Node.retry(edit self) -> List<Envelope> {
   claim identical(@disk, old @disk)
   claim every envelope in result { envelope.message is :store(_) | :hold(_) }
   claim every envelope in result {
-    record = record_in(envelope.message)
-    @disk.accepted.has(record) or any replica, _ in @disk.hints { replica.record == record }
+    every record: Record {
+      if mentions(envelope.message, record) {
+        @disk.accepted.has(record) or any replica, _ in @disk.hints { replica.record == record }
+      }
+    }
   }
 
   // A fallback never gives up on an owner.
@@ -245,7 +262,22 @@ pub fn Node.receive(edit self, envelope: Envelope) -> Reaction {
     (old @disk.hints).has(replica) or envelope.message == :hold(replica)
   }
 
-  claim if result.reply is some(reply) { record_in(reply.message) == record_in(envelope.message) }
+  claim every record: Record {
+    if result.reply is some(reply) and not (envelope.message is :ask(_)) {
+      mentions(reply.message, record) == mentions(envelope.message, record)
+    }
+  }
+
+  // An owner answers every question, with just the records of that object that it has stored.
+  claim if envelope.message is :ask(read) and @layout.owners(read.object).has(@id) {
+    result.reply is some(reply) and reply.to == envelope.from and reply.message is :answer(_, _)
+  }
+
+  claim if result.reply is some(reply) and reply.message is :answer(read, records) {
+    reply.from == @id and envelope.message == :ask(read) and every record: Record {
+      records.has(record) == (@disk.records.has(record) and record.object == read.object)
+    }
+  }
 
   // An owner acknowledges every delivery to whoever sent it.
   claim if envelope.message is :store(record) and @layout.owners(record.object).has(@id) {
@@ -320,6 +352,8 @@ pub fn Node.receive(edit self, envelope: Envelope) -> Reaction {
       Reaction {}
     }
     :handed_over(replica) => Reaction { confirmed: @note_receipt(replica) }
+    :ask(read) => @answer(read, envelope.from)
+    :answer(_, _) => Reaction {}
   }
 }
 
@@ -327,7 +361,25 @@ pub fn Node.receive(edit self, envelope: Envelope) -> Reaction {
 fn Node.store(edit self, record: Record, sender: NodeId) -> Reaction {
   if not @layout.owners(record.object).has(@id) { return Reaction {} }
   is_new = @disk.records.add(record)
+  if is_new {
+    @disk.positions.get_or_insert(record.object, []).push(@disk.records.size - 1)
+  }
+
   Reaction { reply: @envelope(sender, :stored(record)), stored: if is_new { record } else { none } }
+}
+
+fn Node.answer(self, read: Read, reader: NodeId) -> Reaction {
+  if not @layout.owners(read.object).has(@id) { return Reaction {} }
+  Reaction { reply: @envelope(reader, :answer(read, @records_of(read.object))) }
+}
+
+fn Node.records_of(self, object: Str) -> List<Record> {
+  claim every record: Record {
+    result.has(record) == (@disk.records.has(record) and record.object == object)
+  }
+
+  positions = @disk.positions.get(object) else return []
+  positions.map(at => @disk.records.key_at(at))
 }
 
 // Refuses a hint that names a node that isn't an owner, since nobody would ever acknowledge it.

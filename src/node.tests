@@ -164,3 +164,25 @@ test "one receipt serves a node that's both coordinator and fallback" {
   reaction = node.hear(1, :stored(cleaning))
   expect reaction.confirmed == cleaning and reaction.released == for_owner_1
 }
+
+const first_read = Read { number: 1, object: "a" }
+const waxing = Record { reference: "T2", object: "a", treatment: "Waxed" }
+
+test "an owner answers each question with what it has stored of that object" {
+  var owner = Node.new(1, five_nodes)
+  empty = Envelope { from: 1, to: 4, message: :answer(first_read, []) }
+  expect owner.hear(4, :ask(first_read)) == Reaction { reply: empty }
+
+  other = Record { reference: "T3", object: "amphora", treatment: "Dusted" }
+  for record in [cleaning, other, cleaning, waxing] { _ = owner.hear(3, :store(record)) }
+  _ = owner.accept(Record { ..waxing, reference: "T4" })
+  owner.crash()
+  reply = Envelope { from: 1, to: 4, message: :answer(first_read, [cleaning, waxing]) }
+  for _ in 0..2 { expect owner.hear(4, :ask(first_read)) == Reaction { reply } }
+  expect owner.disk.records.size == 3
+}
+
+test "a fallback doesn't answer for the copy that it holds" {
+  var node = fallback()
+  expect node.hear(4, :ask(first_read)) == Reaction {}
+}

@@ -132,6 +132,6 @@ fn hints_for(cluster: Cluster, replica: Replica) -> List<Text> {
   })
 }
 
-fn listed(items: [Text]) -> Text {
+pub fn listed(items: [Text]) -> Text {
   if items.is_empty() { "-" } else { items.join(", ") }
 }

@@ -4,6 +4,7 @@ import ./cluster {
   Cluster, NodeIsDown, Upset, catch_up_ticks, catches_up, confirms_everything, forgets_nothing,
   has_caught_up, is_stored, ran_undisturbed, was_written,
 }
+import ./history
 import ./layout { Layout, NodeId }
 import ./message { Envelope, Record, Replica, clash }
 import ./node { Reaction }
@@ -190,6 +191,11 @@ fn Session.trace_delivery(self, envelope: Envelope) {
     :hold(replica) => "hold {replica.record.reference} for {replica.owner}"
     :held(replica) => "held {replica.record.reference} for {replica.owner}"
     :handed_over(replica) => "handed over {replica.record.reference} to {replica.owner}"
+    :ask(read) => "ask {read.number}"
+    :answer(read, records) => {
+      references = history.in_order(records).map(record => record.reference)
+      "answer {read.number} with {report.listed(references)}"
+    }
   }
 
   @say("  {envelope.from} -> {envelope.to}: {content}")
