@@ -1,5 +1,7 @@
 // An object's treatment history, and the order in which it's listed.
-import ./message { Record }
+import ./message { Read, Record }
+
+pub data History { read: Read, records: List<Record> }
 
 // Sorts by reference, so that T2 comes before T10. Ties, such as T02 and T2, go by their bytes.
 pub fn in_order(records: [Record]) -> List<Record> {
