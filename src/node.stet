@@ -2,19 +2,23 @@
 // the node, and returns the messages to send.
 //
 // Every node is the *coordinator* of the records that conservators hand to it, an *owner* of those
-// that the layout gives it, and a possible *fallback* for all the others.
+// that the layout gives it, and a possible *fallback* for all the others. Any node can read an
+// object's history from its owners.
+import ./history { History }
 import ./layout { Layout, NodeId }
 import ./message {
   Envelope, Message, Read, Record, Replica, delivery, is_owners_receipt, is_receipt, mentions,
 }
+import ./reads { Reads, merged }
 
 pub type Status = provisional | confirmed
 
 pub data Disk {
   records: Set<Record> = Set(),    // stored as an owner
-  accepted: Set<Record> = Set(),   // taken from conservators, as their coordinator
+  accepted: Set<Record> = Set(),   // taken as a coordinator, from a conservator or to repair
   receipts: Set<Replica> = Set(),  // the replicas of those that their owners have stored
   awaited: Set<Replica> = Set(),   // and the replicas that have no receipt yet
+  listed: Set<Record> = Set(),     // in the history of a read that this node has finished
 
   // The copies that are kept as a fallback, each with the coordinator that last asked for that.
   hints: Map<Replica, NodeId> = Map(),
@@ -30,6 +34,10 @@ pub data Reaction {
   holding: Replica? = none,   // a copy that this fallback didn't have before
   released: Replica? = none,  // a copy that this fallback has handed over, and no longer keeps
   confirmed: Record? = none,  // a record whose conservator is now told that it's confirmed
+
+  repairs: List<Record> = [],   // the records that an answer has shown to need repair
+  stores: List<Envelope> = [],  // and the messages that start on that
+  finished: List<History> = [],
 }
 
 // How far a coordinator has got with an owner that hasn't answered.
@@ -44,7 +52,10 @@ pub type Node {
   pub readonly id: NodeId,
   pub readonly layout: Layout,
   pub readonly disk: Disk,
-  chases: Map<Replica, Chase> = Map(),  // only in memory
+
+  // These are only in memory.
+  pub readonly reads: Reads = Reads.new(),
+  chases: Map<Replica, Chase> = Map(),
 }
   // A copy that's kept for another node never gets among a node's own records.
   claim every record in @disk.records { @layout.owners(record.object).has(@id) }
@@ -101,6 +112,7 @@ pub spec fn keeps_everything(was: Disk, now: Disk) -> Bool {
   (every record in was.records { now.records.has(record) })
     and (every record in was.accepted { now.accepted.has(record) })
     and (every replica in was.receipts { now.receipts.has(replica) })
+    and (every record in was.listed { now.listed.has(record) })
 }
 
 spec fn is_indexed(records: Set<Record>, positions: Map<Text, List<Size>>) -> Bool {
@@ -135,7 +147,7 @@ pub fn Node.receipt_count(self, record: Record) -> Int {
   @layout.owners(record.object).count(owner => @disk.receipts.has(Replica { record, owner }))
 }
 
-// Takes a record from a conservator, and sends it to its owners.
+// Becomes a record's coordinator, and sends it to its owners.
 pub fn Node.accept(edit self, record: Record) -> List<Envelope> {
   claim @disk.accepted.has(record)
   claim every other in @disk.accepted { other == record or (old @disk.accepted).has(other) }
@@ -164,10 +176,15 @@ fn await_all(edit awaited: Set<Replica>, record: Record, owners: [NodeId]) {
   for owner in owners { awaited.add(Replica { record, owner }) }
 }
 
+pub fn Node.start_read(edit self, read: Read) -> List<Envelope> {
+  @reads.start(read)
+  @layout.owners(read.object).map(owner => @envelope(owner, :ask(read)))
+}
+
 // Is called at a fixed interval, and sends again whatever hasn't been acknowledged.
 pub fn Node.retry(edit self) -> List<Envelope> {
   claim identical(@disk, old @disk)
-  claim every envelope in result { envelope.message is :store(_) | :hold(_) }
+  claim every envelope in result { envelope.message is :store(_) | :hold(_) | :ask(_) }
   claim every envelope in result {
     every record: Record {
       if mentions(envelope.message, record) {
@@ -214,7 +231,9 @@ pub fn Node.retry(edit self) -> List<Envelope> {
     }
   }
 
-  outgoing + @disk.hints.keys().map(replica => @envelope(replica.owner, :store(replica.record)))
+  outgoing
+    + @disk.hints.keys().map(replica => @envelope(replica.owner, :store(replica.record)))
+    + @reads.unanswered(@layout).map(((read, owner)) => @envelope(owner, :ask(read)))
 }
 
 // Stays with a fallback that answers, and moves on from one that doesn't. Asking again is how a
@@ -231,13 +250,16 @@ fn Node.next_fallback(self, record: Record, chase: Chase) -> NodeId? {
   }
 }
 
-pub fn Node.has_work(self) -> Bool { not (@disk.awaited.is_empty() and @disk.hints.is_empty()) }
+pub fn Node.has_work(self) -> Bool {
+  not (@disk.awaited.is_empty() and @disk.hints.is_empty() and @reads.is_empty())
+}
 
 // Loses all that's in memory. The disk alone says what's left to do after a restart.
 pub fn Node.crash(edit self) {
   claim identical(@disk, old @disk)
 
   @chases.clear()
+  @reads = Reads.new()
 }
 
 pub fn Node.receive(edit self, envelope: Envelope) -> Reaction {
@@ -341,7 +363,8 @@ pub fn Node.receive(edit self, envelope: Envelope) -> Reaction {
     :stored(record) => {
       replica = Replica { record, owner: envelope.from }
       confirmed = @note_receipt(replica)
-      Reaction { ..@release(replica), confirmed }
+      finished = @finish_reads(confirmed)
+      Reaction { ..@release(replica), confirmed, finished }
     }
     :hold(replica) => @hold(replica, envelope.from)
     :held(replica) => {
@@ -351,9 +374,12 @@ pub fn Node.receive(edit self, envelope: Envelope) -> Reaction {
 
       Reaction {}
     }
-    :handed_over(replica) => Reaction { confirmed: @note_receipt(replica) }
+    :handed_over(replica) => {
+      confirmed = @note_receipt(replica)
+      Reaction { confirmed, finished: @finish_reads(confirmed) }
+    }
     :ask(read) => @answer(read, envelope.from)
-    :answer(_, _) => Reaction {}
+    :answer(read, records) => @note_answer(read, envelope.from, records)
   }
 }
 
@@ -407,6 +433,33 @@ fn Node.note_receipt(edit self, replica: Replica) -> Record? {
   _ = @chases.swap_remove(replica)
   @disk.receipts.add(replica)
   if was == :provisional and @status(replica.record) == :confirmed { replica.record } else { none }
+}
+
+// A record that's in all of a majority's answers is known to be on a majority of the disks. Any
+// other may not be, and if it were listed as it is, a later history could leave it out.
+fn Node.note_answer(edit self, read: Read, owner: NodeId, records: [Record]) -> Reaction {
+  answers = @reads.note_answer(read, owner, records, @layout) else return Reaction {}
+  history = History { read, records: merged(answers) }
+  repairs = history.records.filter(record => {
+    answers.any((_, answer) => not answer.has(record)) and @status(record) == :provisional
+  })
+
+  if repairs.is_empty() {
+    @disk.listed.extend(history.records)
+    return Reaction { finished: [history] }
+  }
+
+  var stores = List<Envelope>()
+  for record in repairs { stores.append(@accept(record)) }
+  @reads.await_repairs(history, repairs)
+  Reaction { repairs, stores }
+}
+
+fn Node.finish_reads(edit self, confirmed: Record?) -> List<History> {
+  record = confirmed else return []
+  finished = @reads.note_confirmed(record)
+  for history in finished { @disk.listed.extend(history.records) }
+  finished
 }
 
 fn Node.envelope(self, to: NodeId, take message: Message) -> Envelope {

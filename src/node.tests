@@ -186,3 +186,73 @@ test "a fallback doesn't answer for the copy that it holds" {
   var node = fallback()
   expect node.hear(4, :ask(first_read)) == Reaction {}
 }
+
+// Returns the nodes that a retry asks about the first read.
+fn Node.asked_owners(edit self) -> List<NodeId> {
+  @retry().filter(sent => sent.message == :ask(first_read)).map(sent => sent.to)
+}
+
+test "a read asks each owner, and from the first retry asks again until a majority has answered" {
+  id = each(1, 4)
+  var node = Node.new(id, five_nodes)
+  expect node.start_read(first_read)
+    == [0, 1, 2].map(to => Envelope { from: id, to, message: :ask(first_read) })
+  expect node.asked_owners() == [0, 1, 2]
+  expect node.hear(1, :answer(first_read, [cleaning])) == Reaction {}
+  expect node.asked_owners() == [0, 2] and node.has_work()
+  expect node.hear(2, :answer(first_read, [cleaning]))
+    == Reaction { finished: [History { read: first_read, records: [cleaning] }] }
+  expect node.retry().is_empty() and not node.has_work()
+  expect node.disk == Disk { listed: Set.of([cleaning]) }
+}
+
+// Starts a read in which owner 0 has both records, and owner 1 has just the waxing.
+fn Node.read_unevenly(edit self) -> Reaction {
+  _ = @start_read(first_read)
+  _ = @hear(0, :answer(first_read, [waxing, cleaning]))
+  @hear(1, :answer(first_read, [waxing]))
+}
+
+const both = History { read: first_read, records: [cleaning, waxing] }
+
+test "a record that an answer lacks is repaired, and the read finishes when that's confirmed" {
+  var node = Node.new(4, five_nodes)
+  stores = [0, 1, 2].map(to => Envelope { from: 4, to, message: :store(cleaning) })
+  expect node.read_unevenly() == Reaction { repairs: [cleaning], stores }
+  expect node.hear(2, :answer(first_read, [Record { ..waxing, reference: "T3" }])) == Reaction {}
+  expect node.asked_owners().is_empty()
+  expect node.hear(0, :stored(cleaning)) == Reaction {} and node.disk.listed.is_empty()
+
+  (from, receipt) = each((1, Message.stored(cleaning)), (3, Message.handed_over(for_owner_1)))
+  expect node.hear(from, receipt) == Reaction { confirmed: cleaning, finished: [both] }
+  expect node.disk.listed == Set.of(both.records) and node.reads.is_empty()
+}
+
+test "a record's coordinator repairs it without sending it again, unless it has confirmed it" {
+  var node = coordinator()
+  _ = node.hear(0, :stored(cleaning))
+  if each(true, false) {
+    expect node.read_unevenly() == Reaction { repairs: [cleaning] }
+    expect node.hear(2, :stored(cleaning)).finished == [both]
+  } else {
+    _ = node.hear(2, :stored(cleaning))
+    expect node.read_unevenly() == Reaction { finished: [both] }
+  }
+}
+
+test "a crash ends a node's reads, and their repairs go on" {
+  var node = Node.new(4, five_nodes)
+  _ = node.read_unevenly()
+  second_read = Read { number: 2, object: "a" }
+  _ = node.start_read(second_read)
+  node.crash()
+  for owner in [0, 1] {
+    expect node.hear(owner, :answer(second_read, [])) == Reaction {}
+  }
+
+  expect node.retry().is_empty()
+  expect node.retried_owners() == [0, 1, 2]
+  _ = node.hear(0, :stored(cleaning))
+  expect node.hear(1, :stored(cleaning)) == Reaction { confirmed: cleaning }
+  expect node.disk.listed.is_empty()
+}
