@@ -2,7 +2,7 @@
 part progress
 
 import ./layout { Layout, NodeId }
-import ./message { Envelope, Record, Replica, clash, delivery, is_receipt, mentions }
+import ./message { Envelope, Read, Record, Replica, clash, delivery, is_receipt, mentions }
 import ./network { Network, Weather, has_same_faults, only_sent, only_set_link }
 import ./node { Node, Reaction, Status, keeps_everything }
 
@@ -27,6 +27,7 @@ pub type Cluster {
   pub readonly network: Network,
   pub readonly down: Set<NodeId> = Set(),
   pub readonly now: Int = 0,
+  pub readonly read_count: Size = 0,
   next_retry: Int = retry_interval,
 }
   claim @nodes.size == @layout.node_count
@@ -135,6 +136,16 @@ pub fn Cluster.write(edit self, coordinator: NodeId, record: Record) {
   send_all(edit @network, @nodes[coordinator].accept(record), @now)
 }
 
+// A read takes the next number, even if its node is down.
+pub fn Cluster.start_read(edit self, reader: NodeId, object: Str) {
+  claim fails == (old @down).has(reader)
+  claim @read_count == old @read_count + 1
+
+  @read_count += 1
+  if @down.has(reader) { fail NodeIsDown {} }
+  send_all(edit @network, @nodes[reader].start_read(Read { number: @read_count, object }), @now)
+}
+
 pub fn Cluster.apply(edit self, upset: Upset) {
   claim if upset is :end_faults { @has_no_faults() }
 
@@ -225,7 +236,8 @@ pub fn Cluster.step(edit self, deadline: Int) -> Event? {
   :retried
 }
 
-// Says whether every record has reached all of its owners, with nothing left to send or deliver.
+// Says whether every record has reached all of its owners, with nothing left to send or deliver
+// and no read open.
 pub fn Cluster.is_settled(self) -> Bool {
   claim if result {
     every node in @nodes {
@@ -238,8 +250,9 @@ pub fn Cluster.is_settled(self) -> Bool {
   }
 
   // Work that's done is seen to be done.
-  claim if @network.next_due() is none
-      and every node in @nodes { node.disk.awaited.is_empty() and node.disk.hints.is_empty() } {
+  claim if @network.next_due() is none and every node in @nodes {
+    node.disk.awaited.is_empty() and node.disk.hints.is_empty() and node.reads.is_empty()
+  } {
     result
   }
 
@@ -267,6 +280,7 @@ fn Cluster.deliver(edit self) -> Event {
   }
 
   if reaction.reply is some(reply) { @network.send(reply, @now) }
+  send_all(edit @network, reaction.stores, @now)
   prove if reaction.confirmed is some(record) { @status(envelope.to, record) == :confirmed }
   :delivered(envelope, reaction)
 }

@@ -1,3 +1,4 @@
+import ./history { History }
 import ./network { Percent }
 
 // The object "a" is owned by nodes 0, 1 and 2, and its fallbacks are 3 and 4.
@@ -93,7 +94,12 @@ type Auditor {
   confirmed: Set<(NodeId, Record)> = Set(),
   stored: Set<Replica> = Set(),
   hints: Set<(NodeId, Replica)> = Set(),
+  listed: Set<Record> = Set(),
+  open: Map<Read, Watched> = Map(),
 }
+
+// An open read, with the records that its history has to list, and those that it's repairing.
+type Watched { reader: NodeId, owed: Set<Record>, repairs: List<Record> = [] }
 
 fn Auditor.step(edit self, deadline: Int) -> Bool {
   event = @cluster.step(deadline) else return false
@@ -111,10 +117,38 @@ fn Auditor.step(edit self, deadline: Int) -> Bool {
     if envelope.message is :stored(record) {
       @hints.swap_remove((envelope.to, Replica { record, owner: envelope.from }))
     }
+
+    if envelope.message is :answer(read, _) {
+      for record in reaction.repairs {
+        expect not @confirmed.has((envelope.to, record))
+        @written.add((envelope.to, record))
+        @open[read].repairs.push(record)
+      }
+    }
+
+    expect reaction.finished.map(history => history.read.number).is_sorted()
+    for history in reaction.finished { @check_history(envelope.to, history) }
   }
 
   @check()
   true
+}
+
+fn Auditor.check_history(edit self, reader: NodeId, history: History) {
+  watched = @open.swap_remove(history.read) else panic("a read finished that wasn't open")
+  records = Set.of(history.records)
+  expect watched.reader == reader and records.size == history.records.size
+  expect records.has_all(watched.owed)
+  for record in watched.repairs {
+    expect records.has(record) and @confirmed.has((reader, record))
+  }
+
+  for record in records {
+    expect record.object == history.read.object
+    expect 2 * @cluster.holders(record).size > @cluster.layout.owner_count
+  }
+
+  @listed.add_all(records)
 }
 
 fn Auditor.check(self) {
@@ -132,14 +166,23 @@ fn Auditor.check(self) {
     expect owners.has_all(holders)
     if is_confirmed { expect holders.size > owners.difference(holders).size }
   }
+
+  // A read stays open until it finishes or its node crashes, and no longer than its repairs take.
+  expect nodes.sum(node => node.reads.open().size) == @open.size
+  for read, watched in @open {
+    expect nodes[watched.reader].reads.open().has(read)
+    expect watched.repairs.is_empty()
+      or watched.repairs.any(record => not @confirmed.has((watched.reader, record)))
+  }
 }
 
 fn Auditor.end_faults_and_check(edit self) {
   @cluster.apply(:end_faults)
 
   ended = @cluster.now
+  taken = @written
   while @step(ended + 42) {}
-  expect @confirmed == @written
+  expect @confirmed.has_all(taken) and @open.is_empty()
 
   // This allows for the slowest message, and then a few rounds of retries.
   while @step(ended + 200) {}
@@ -155,6 +198,7 @@ type Ticks = Int where 1 <= it <= 90
 
 type Action =
   | write(coordinator: Few, number: Few)
+  | read(reader: Few, number: Few)
   | crash(Few)
   | restart(Few)
   | cut(Few, Few)
@@ -169,7 +213,17 @@ fn Auditor.act(edit self, action: Action) {
       @cluster.write(coordinator % size, record) catch NodeIsDown {} { return }
       @written.add((coordinator % size, record))
     }
-    :crash(id) => @cluster.apply(:crash(id % size))
+    :read(reader, number) => {
+      object = "vase-{number % 3}"
+      @cluster.start_read(reader % size, object) catch NodeIsDown {} { return }
+      known = @listed.union(Set.of(@confirmed.map(((_, record)) => record)))
+      owed = known.filter(record => record.object == object)
+      @open[Read { number: @cluster.read_count, object }] = Watched { reader: reader % size, owed }
+    }
+    :crash(id) => {
+      @cluster.apply(:crash(id % size))
+      @open.retain((_, watched) => watched.reader != id % size)
+    }
     :restart(id) => @cluster.apply(:restart(id % size))
     :cut(a, b) => @cluster.apply(:cut(a % size, b % size))
     :mend(a, b) => @cluster.apply(:mend(a % size, b % size))
@@ -214,6 +268,34 @@ test "every node writes the same records at once, while each set of nodes crashe
   while auditor.step(200) {}
   auditor.end_faults_and_check()
   expect auditor.stored.size == 9
+}
+
+test "every node reads at once, again and again, what a crashed coordinator left half written" {
+  seed = each(0..60)
+  layout = Layout { node_count: 5, owner_count: 3 + seed % 3 }
+  var auditor = Auditor { cluster: Cluster.new(layout, seed) }
+  auditor.act(:weather(50, 30, 9))
+  for number in [0, 1, 2, 3] { auditor.act(:write(4, number)) }
+  auditor.act(:crash(4))
+  for round in 1..=6 {
+    for reader in 0..5 { auditor.act(:read(reader, round % 2)) }
+    while auditor.step(15 * round) {}
+    auditor.act(:crash((seed + round) % 4))
+    auditor.act(:restart((seed + round) % 4))
+  }
+
+  auditor.end_faults_and_check()
+}
+
+test "a read outlasts any outage, and keeps the cluster from settling" {
+  var cluster = Cluster.new(five_nodes, 1)
+  for id in [0, 1] { cluster.apply(:crash(id)) }
+  cluster.start_read(4, "a")
+  cluster.wait(10_010)
+  expect not cluster.is_settled() and cluster.nodes[4].reads.open().size == 1
+  cluster.apply(:restart(1))
+  cluster.wait(12)
+  expect cluster.is_settled() and cluster.nodes[4].reads.open().is_empty()
 }
 
 type Failure = down(Few) | cut(Few, Few) | cut_from_coordinator(Few)

@@ -98,14 +98,16 @@ pub fn disk_table(cluster: Cluster) -> Text {
   unicode.format_table(rows, [])
 }
 
-// A record is confirmed once any of its coordinators has said so.
+// A record is confirmed once any of its coordinators has said so, or a history has listed it.
 fn best_status(cluster: Cluster, record: Record) -> Status {
   claim if result == :confirmed { cluster.majority_has_stored(record) }
   claim (result == :confirmed) == any node in cluster.nodes {
-    node.disk.accepted.has(record) and node.status(record) == :confirmed
+    node.disk.listed.has(record)
+      or (node.disk.accepted.has(record) and node.status(record) == :confirmed)
   }
 
   for id, node in cluster.nodes {
+    if node.disk.listed.has(record) { return :confirmed }
     if node.disk.accepted.has(record) and cluster.status(id, record) == :confirmed {
       return :confirmed
     }

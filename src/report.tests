@@ -35,6 +35,18 @@ test "a row is provisional while the receipts are on their way" {
   expect rows_of(status_table(cluster)) == ["T1 a provisional 0, 1, 2 0, 1, 2 - Waxed"]
 }
 
+test "a row is confirmed once a history lists it, and stays so when the reader is down too" {
+  var cluster = Cluster.new(five_nodes, 1)
+  cluster.write(4, waxing)
+  cluster.apply(:crash(4))
+  cluster.start_read(3, "a")
+  pass_time(edit cluster, 1)
+  expect rows_of(status_table(cluster)) == ["T1 a provisional 0, 1, 2 0, 1, 2 - Waxed"]
+  pass_time(edit cluster, 1)
+  cluster.apply(:crash(3))
+  expect rows_of(status_table(cluster)) == ["T1 a confirmed 0, 1, 2 0, 1, 2 - Waxed"]
+}
+
 test "the table of disks shows what's on a node that's down" {
   var cluster = Cluster.new(five_nodes, 1)
   for id in [1, 2] { cluster.apply(:crash(id)) }
