@@ -21,7 +21,7 @@ pub fn Reads.is_empty(self) -> Bool { @polls.is_empty() and @drafts.is_empty() }
 
 pub fn Reads.open(self) -> List<Read> { by_number(@polls.keys() + @drafts.keys()) }
 
-pub fn by_number(reads: [Read]) -> List<Read> { reads.sorted_by(read => read.number) }
+fn by_number(reads: [Read]) -> List<Read> { reads.sorted_by(read => read.number) }
 
 pub fn Reads.start(edit self, read: Read) { @polls[read] = Map() }
 

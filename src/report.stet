@@ -98,6 +98,12 @@ pub fn disk_table(cluster: Cluster) -> Text {
   unicode.format_table(rows, [])
 }
 
+pub fn history_table(records: [Record]) -> Text {
+  var rows: List<List<Text>> = [["reference", "treatment"]]
+  for record in records { rows.push([record.reference, record.treatment]) }
+  unicode.format_table(rows, [])
+}
+
 // A record is confirmed once any of its coordinators has said so, or a history has listed it.
 fn best_status(cluster: Cluster, record: Record) -> Status {
   claim if result == :confirmed { cluster.majority_has_stored(record) }

@@ -11,6 +11,7 @@ const byte_order_mark = "\u{feff}"  // Some editors start every file with one.
 
 pub type Step =
   | write(coordinator: NodeId, Record)
+  | read(reader: NodeId, object: Text)
   | upset(Upset)
   | wait(ticks: u32)
   | recover
@@ -19,10 +20,11 @@ pub type Step =
 
 pub table Problem | message: LogLine {
   not_utf8        | "the line isn't UTF-8"
-  unknown_step    | "expected write, crash, restart, cut, mend, weather, wait, recover, status or disks"
+  unknown_step    | "expected write, crash, restart, cut, mend, weather, wait, recover, status, disks or read"
   no_such_node    | "expected a node's number, from 0 to one less than --nodes"
   same_node       | "a link needs two different nodes"
   bad_write       | "expected write NODE REFERENCE OBJECT TREATMENT"
+  bad_read        | "expected read NODE OBJECT"
   reference_taken | "an earlier line uses this reference for a different treatment"
   lookalike       | "this reference looks like an earlier one, but its characters differ"
   bad_weather     | "expected a loss and a repeat rate from 0 to 100, and a delay from 1 to 65535"
@@ -83,6 +85,7 @@ fn parse_step(line: Str, layout: Layout) -> Step {
   var words = Words { left: unicode.words(line).reversed(), node_count: layout.node_count }
   step: Step = match words.left.pop() else "" {
     "write" => :write(words.node(), words.record())
+    "read" => :read(words.node(), words.left.pop() else fail Problem.bad_read)
     "crash" => :upset(:crash(words.node()))
     "restart" => :upset(:restart(words.node()))
     "cut" => {

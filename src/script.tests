@@ -6,6 +6,7 @@ test "each kind of step is read" {
     # A comment, and then a blank line.
 
     write 4 T1 vase Cleaned the glaze
+    read 3 vase
     crash 0
     restart 0
     cut 1 2
@@ -18,6 +19,7 @@ test "each kind of step is read" {
     """
   expected: List<Step> = [
     :write(4, cleaning),
+    :read(3, "vase"),
     :upset(:crash(0)),
     :upset(:restart(0)),
     :upset(:cut(1, 2)),
@@ -64,6 +66,10 @@ test "a bad line is refused with its number" {
     ("write 0 T2 vase", Problem.bad_write),
     ("write 0 T1 vase Waxed the glaze", Problem.reference_taken),
     ("write 0 T1 bowl Cleaned the glaze", Problem.reference_taken),
+    ("read 5 vase", Problem.no_such_node),
+    ("read vase", Problem.no_such_node),
+    ("read 0", Problem.bad_read),
+    ("read 0 blue vase", Problem.extra_words),
     ("weather 101 0 1", Problem.bad_weather),
     ("weather 0 0 0", Problem.bad_weather),
     ("weather 0 0 65536", Problem.bad_weather),

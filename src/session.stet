@@ -4,9 +4,9 @@ import ./cluster {
   Cluster, NodeIsDown, Upset, catch_up_ticks, catches_up, confirms_everything, forgets_nothing,
   has_caught_up, is_stored, ran_undisturbed, was_written,
 }
-import ./history
+import ./history { History, in_order }
 import ./layout { Layout, NodeId }
-import ./message { Envelope, Record, Replica, clash }
+import ./message { Envelope, Read, Record, Replica, clash }
 import ./node { Reaction }
 import ./report
 import ./script { Step, has_no_clash }
@@ -48,6 +48,7 @@ pub fn play_all(steps: [Step], layout: Layout, seed: Int, is_tracing: Bool) {
     session.play(step)
   }
 
+  session.name_open_reads()
   traffic = session.cluster.network.traffic
   session.say("messages: {traffic.sent} sent, {traffic.repeated} repeated, {traffic.lost} lost")
 }
@@ -72,6 +73,7 @@ fn Session.play(edit self, step: Step) {
 
   match step {
     :write(coordinator, record) => @write(coordinator, record)
+    :read(reader, object) => @start_read(reader, object)
     :upset(upset) => @apply(upset)
     :wait(ticks) => @wait(ticks)
     :recover => @recover()
@@ -91,6 +93,16 @@ fn Session.write(edit self, coordinator: NodeId, record: Record) {
   @tell_conservator(coordinator, record)
 }
 
+fn Session.start_read(edit self, reader: NodeId, object: Str) {
+  read = Read { number: @cluster.read_count + 1, object }
+  @cluster.start_read(reader, object) catch NodeIsDown {} {
+    @say("node {reader} is down, so {name_of(read)} is not started")
+    return
+  }
+
+  @say("node {reader} starts {name_of(read)}")
+}
+
 fn Session.apply(edit self, upset: Upset) {
   @say(match upset {
     :crash(id) if @cluster.down.has(id) => "node {id} is already down"
@@ -102,6 +114,10 @@ fn Session.apply(edit self, upset: Upset) {
     :weather(now) => "the network loses {now.loss}%, repeats {now.repeat}% and takes up to {Int(now.max_delay).with_noun("tick", "ticks")}"
     :end_faults => "all faults end"
   })
+
+  if upset is :crash(id) {
+    for read in @cluster.nodes[id].reads.open() { @say("node {id} abandons {name_of(read)}") }
+  }
 
   @cluster.apply(upset)
 }
@@ -156,13 +172,14 @@ fn Session.advance(edit self, deadline: Int) -> Bool {
   event = @cluster.step(deadline) else return false
   if event is :delivered(envelope, reaction) {
     if @is_tracing { @trace_delivery(envelope) }
-    @narrate(envelope.to, reaction)
+    @narrate(envelope, reaction)
   }
 
   true
 }
 
-fn Session.narrate(self, id: NodeId, reaction: Reaction) {
+fn Session.narrate(self, envelope: Envelope, reaction: Reaction) {
+  id = envelope.to
   if reaction.stored is some(record) { @say("owner {id} stores {record.reference}") }
   if reaction.holding is some(replica) {
     @say("fallback {id} holds {replica.record.reference} for owner {replica.owner}")
@@ -175,7 +192,29 @@ fn Session.narrate(self, id: NodeId, reaction: Reaction) {
   }
 
   if reaction.confirmed is some(record) { @tell_conservator(id, record) }
+  if envelope.message is :answer(read, _) {
+    for record in reaction.repairs {
+      @say("node {id} repairs {record.reference} for read {read.number}")
+    }
+  }
+
+  for history in reaction.finished { @tell_history(id, history) }
 }
+
+fn Session.tell_history(self, reader: NodeId, history: History) {
+  count = history.records.size.with_noun("treatment", "treatments")
+  @say("node {reader} finishes {name_of(history.read)} ({count})")
+  if not history.records.is_empty() { print_table(report.history_table(history.records)) }
+}
+
+fn Session.name_open_reads(self) {
+  open = @cluster.nodes.flat_map(node => node.reads.open().map(read => (node.id, read)))
+  for (id, read) in open.sorted_by(((_, read)) => read.number) {
+    @say("node {id} has not finished {name_of(read)}")
+  }
+}
+
+fn name_of(read: Read) -> Text { "read {read.number} of {read.object}" }
 
 fn Session.tell_conservator(self, coordinator: NodeId, record: Record) {
   status = @cluster.status(coordinator, record)
@@ -193,7 +232,7 @@ fn Session.trace_delivery(self, envelope: Envelope) {
     :handed_over(replica) => "handed over {replica.record.reference} to {replica.owner}"
     :ask(read) => "ask {read.number}"
     :answer(read, records) => {
-      references = history.in_order(records).map(record => record.reference)
+      references = in_order(records).map(record => record.reference)
       "answer {read.number} with {report.listed(references)}"
     }
   }
