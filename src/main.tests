@@ -455,3 +455,11 @@ test "a repair goes through a fallback" with scenarios {
     """
   expect_story(input, stdout)
 }
+
+test "a read of a lookalike object is refused, and shows no empty history" with scenarios {
+  input = "write 0 T1 \u{e9}tui Waxed\nwait 5\nread 4 e\u{301}tui\nwait 5\n"
+  stderr = "handoff: line 3: an object that's read and one that's written look the same, but their characters differ\n"
+  with_tool(() => {
+    expect run_command("run -", input: input) == CommandResult { exit_code: 1, stderr }
+  })
+}

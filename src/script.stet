@@ -18,18 +18,19 @@ pub type Step =
   | status
   | disks
 
-pub table Problem | message: LogLine {
-  not_utf8        | "the line isn't UTF-8"
-  unknown_step    | "expected write, crash, restart, cut, mend, weather, wait, recover, status, disks or read"
-  no_such_node    | "expected a node's number, from 0 to one less than --nodes"
-  same_node       | "a link needs two different nodes"
-  bad_write       | "expected write NODE REFERENCE OBJECT TREATMENT"
-  bad_read        | "expected read NODE OBJECT"
-  reference_taken | "an earlier line uses this reference for a different treatment"
-  lookalike       | "this reference looks like an earlier one, but its characters differ"
-  bad_weather     | "expected a loss and a repeat rate from 0 to 100, and a delay from 1 to 65535"
-  bad_ticks       | "expected a number of ticks, from 0 to 4294967295"
-  extra_words     | "there are too many words for this step"
+pub table Problem  | message: LogLine {
+  not_utf8         | "the line isn't UTF-8"
+  unknown_step     | "expected write, crash, restart, cut, mend, weather, wait, recover, status, disks or read"
+  no_such_node     | "expected a node's number, from 0 to one less than --nodes"
+  same_node        | "a link needs two different nodes"
+  bad_write        | "expected write NODE REFERENCE OBJECT TREATMENT"
+  bad_read         | "expected read NODE OBJECT"
+  reference_taken  | "an earlier line uses this reference for a different treatment"
+  lookalike        | "this reference looks like an earlier one, but its characters differ"
+  lookalike_object | "an object that's read and one that's written look the same, but their characters differ"
+  bad_weather      | "expected a loss and a repeat rate from 0 to 100, and a delay from 1 to 65535"
+  bad_ticks        | "expected a number of ticks, from 0 to 4294967295"
+  extra_words      | "there are too many words for this step"
 }
 
 pub data BadLine { number: Int, problem: Problem }
@@ -48,6 +49,7 @@ pub fn parse(source: [u8], layout: Layout) -> List<Step> {
   text =
     (source.strip_prefix(byte_order_mark) else source).replace("\r\n", "\n").replace("\r", "\n")
   var steps = List<Step>(), by_look = Map<Text, Record>(), number = 0
+  var objects = Objects {}
   for bytes in text.split('\n') {
     invariant every step in steps {
       if step is :write(_, record) { by_look.get(look_of(record.reference)) == record }
@@ -63,17 +65,37 @@ pub fn parse(source: [u8], layout: Layout) -> List<Step> {
       if first != record { fail BadLine { number, problem: :reference_taken } }
     }
 
+    if not objects.admit(step) { fail BadLine { number, problem: :lookalike_object } }
     steps.push(step)
   }
 
   steps
 }
 
-// Returns what a reader can make out of a reference. Two that look the same would read as one
+// The names that the steps so far have given their objects, by how those names look.
+type Objects { written: Map<Text, Set<Text>> = Map(), read: Map<Text, Set<Text>> = Map() }
+
+// Returns false if a read would miss a write whose object only looks like its own.
+fn Objects.admit(edit self, step: Step) -> Bool {
+  match step {
+    :write(_, record) => add_name(edit @written, record.object, @read)
+    :read(_, object) => add_name(edit @read, object, @written)
+    :upset(_) | :wait(_) | :recover | :status | :disks => true
+  }
+}
+
+fn add_name(edit names: Map<Text, Set<Text>>, name: Str, others: Map<Text, Set<Text>>) -> Bool {
+  look = look_of(name)
+  names.get_or_insert(look, Set()).add(name)
+  lookalikes = others.get(look) else return true
+  lookalikes.all(other => other == name)
+}
+
+// Returns what a reader can make out of a name. Two references that look the same would read as one
 // treatment that's listed twice. U+FFFD goes too, since it's printed for any unsafe character.
-fn look_of(reference: Str) -> Text {
+fn look_of(name: Str) -> Text {
   var legible = ""
-  for c in reference.chars {
+  for c in name.chars {
     is_hidden = unicode.is_default_ignorable(c) or c.is_unsafe_to_print() or c == '\u{fffd}'
     if not is_hidden { legible.push_char(c) }
   }

@@ -124,3 +124,30 @@ test "each line is one step with its own number, however the lines end" (
     problem: :unknown_step,
   }
 }
+
+// The first three look the same.
+const spellings: List<Text> = ["\u{e9}tui", "e\u{301}tui", "\u{e9}tui\u{200b}", "etui"]
+
+type Spelling = Int where 0 <= it <= 3
+
+test "a script is refused once an object that's read only looks like one that's written" (
+  lines: List<(Bool, Spelling)>,
+) {
+  var source = ""
+  for at, (is_read, spelling) in lines {
+    object = spellings[spelling]
+    source.add(if is_read { "read 0 {object}\n" } else { "write 0 T{at} {object} Waxed\n" })
+    if lines[..at].any(((was_read, other)) => {
+      was_read != is_read and other != spelling and max(other, spelling) < 3
+    }) {
+      expect parse("{source}explode", five_nodes) fails BadLine {
+        number: at + 1,
+        problem: :lookalike_object,
+      }
+
+      return
+    }
+
+    expect parse(source, five_nodes).size == at + 1
+  }
+}
