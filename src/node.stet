@@ -4,6 +4,7 @@
 // Every node is the *coordinator* of the records that conservators hand to it, an *owner* of those
 // that the layout gives it, and a possible *fallback* for all the others. Any node can read an
 // object's history from its owners.
+import ./catalog { Catalog }
 import ./history { History }
 import ./layout { Layout, NodeId }
 import ./message {
@@ -22,9 +23,6 @@ pub data Disk {
 
   // The copies that are kept as a fallback, each with the coordinator that last asked for that.
   hints: Map<Replica, NodeId> = Map(),
-
-  // Where each object's records are in `records`, so that an answer needn't search them all.
-  positions: Map<Text, List<Size>> = Map(),
 }
 
 // What a message led to.
@@ -52,6 +50,7 @@ pub type Node {
   pub readonly id: NodeId,
   pub readonly layout: Layout,
   pub readonly disk: Disk,
+  catalog: Catalog = Catalog.new(),  // says only what the disk does, so it can outlast a crash
 
   // These are only in memory.
   pub readonly reads: Reads = Reads.new(),
@@ -60,7 +59,7 @@ pub type Node {
   // A copy that's kept for another node never gets among a node's own records.
   claim every record in @disk.records { @layout.owners(record.object).has(@id) }
 
-  claim is_indexed(@disk.records, @disk.positions)
+  claim @catalog.describes(@disk.records)
 
   // A coordinator awaits every owner until it has that owner's receipt.
   claim every record in @disk.accepted {
@@ -113,15 +112,6 @@ pub spec fn keeps_everything(was: Disk, now: Disk) -> Bool {
     and (every record in was.accepted { now.accepted.has(record) })
     and (every replica in was.receipts { now.receipts.has(replica) })
     and (every record in was.listed { now.listed.has(record) })
-}
-
-spec fn is_indexed(records: Set<Record>, positions: Map<Text, List<Size>>) -> Bool {
-  (every object, found in positions {
-    every at in found { at < records.size and records.key_at(at).object == object }
-  })
-    and every at in 0..records.size {
-      positions.get(records.key_at(at).object) is some(found) and found.has(at)
-    }
 }
 
 pub fn Node.new(id: NodeId, layout: Layout) -> Node { Node { id, layout, disk: Disk {} } }
@@ -387,25 +377,13 @@ pub fn Node.receive(edit self, envelope: Envelope) -> Reaction {
 fn Node.store(edit self, record: Record, sender: NodeId) -> Reaction {
   if not @layout.owners(record.object).has(@id) { return Reaction {} }
   is_new = @disk.records.add(record)
-  if is_new {
-    @disk.positions.get_or_insert(record.object, []).push(@disk.records.size - 1)
-  }
-
   Reaction { reply: @envelope(sender, :stored(record)), stored: if is_new { record } else { none } }
 }
 
-fn Node.answer(self, read: Read, reader: NodeId) -> Reaction {
+fn Node.answer(edit self, read: Read, reader: NodeId) -> Reaction {
   if not @layout.owners(read.object).has(@id) { return Reaction {} }
-  Reaction { reply: @envelope(reader, :answer(read, @records_of(read.object))) }
-}
-
-fn Node.records_of(self, object: Str) -> List<Record> {
-  claim every record: Record {
-    result.has(record) == (@disk.records.has(record) and record.object == object)
-  }
-
-  positions = @disk.positions.get(object) else return []
-  positions.map(at => @disk.records.key_at(at))
+  records = @catalog.find(@disk.records, read.object)
+  Reaction { reply: @envelope(reader, :answer(read, records)) }
 }
 
 // Refuses a hint that names a node that isn't an owner, since nobody would ever acknowledge it.

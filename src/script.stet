@@ -65,7 +65,7 @@ pub fn parse(source: [u8], layout: Layout) -> List<Step> {
       if first != record { fail BadLine { number, problem: :reference_taken } }
     }
 
-    if not objects.admit(step) { fail BadLine { number, problem: :lookalike_object } }
+    if not objects.admit(step, steps) { fail BadLine { number, problem: :lookalike_object } }
     steps.push(step)
   }
 
@@ -75,11 +75,20 @@ pub fn parse(source: [u8], layout: Layout) -> List<Step> {
 // The names that the steps so far have given their objects, by how those names look.
 type Objects { written: Map<Text, Set<Text>> = Map(), read: Map<Text, Set<Text>> = Map() }
 
-// Returns false if a read would miss a write whose object only looks like its own.
-fn Objects.admit(edit self, step: Step) -> Bool {
+// Returns false if a read would miss a write whose object only looks like its own. The writes
+// aren't looked at until there's a read, so a script with none pays nothing for this.
+fn Objects.admit(edit self, step: Step, earlier: [Step]) -> Bool {
   match step {
-    :write(_, record) => add_name(edit @written, record.object, @read)
-    :read(_, object) => add_name(edit @read, object, @written)
+    :write(_, record) => @read.is_empty() or add_name(edit @written, record.object, @read)
+    :read(_, object) => {
+      if @read.is_empty() {
+        for each in earlier {
+          if each is :write(_, record) { _ = add_name(edit @written, record.object, @read) }
+        }
+      }
+
+      add_name(edit @read, object, @written)
+    }
     :upset(_) | :wait(_) | :recover | :status | :disks => true
   }
 }
