@@ -221,9 +221,12 @@ pub fn Node.retry(edit self) -> List<Envelope> {
     }
   }
 
-  outgoing
-    + @disk.hints.keys().map(replica => @envelope(replica.owner, :store(replica.record)))
-    + @reads.unanswered(@layout).map(((read, owner)) => @envelope(owner, :ask(read)))
+  for replica, _ in @disk.hints {
+    outgoing.push(@envelope(replica.owner, :store(replica.record)))
+  }
+
+  if @reads.polls.is_empty() { return outgoing }
+  outgoing + @reads.unanswered(@layout).map(((read, owner)) => @envelope(owner, :ask(read)))
 }
 
 // Stays with a fallback that answers, and moves on from one that doesn't. Asking again is how a
