@@ -463,3 +463,87 @@ test "a read of a lookalike object is refused, and shows no empty history" with 
     expect run_command("run -", input: input) == CommandResult { exit_code: 1, stderr }
   })
 }
+
+test "open reads are named by number, at a crash and when the script ends" with scenarios {
+  input = """
+    crash 1
+    crash 2
+    write 0 T1 a Waxed
+    wait 2
+    restart 1
+    cut 4 0
+    read 4 a
+    read 3 a
+    wait 2
+    crash 1
+    read 4 a
+    read 3 a
+    read 0 a
+    wait 5
+    crash 3
+    crash 3
+    """
+  stdout = """
+        0  node 1 crashes
+        0  node 2 crashes
+        0  node 0 reports T1 provisional (receipts from 0 of 3 owners)
+        1  owner 0 stores T1
+        2  node 1 restarts
+        2  the link between nodes 4 and 0 is cut
+        2  node 4 starts read 1 of a
+        2  node 3 starts read 2 of a
+        4  node 3 repairs T1 for read 2
+        4  node 1 crashes
+        4  node 4 starts read 3 of a
+        4  node 3 starts read 4 of a
+        4  node 0 starts read 5 of a
+        9  node 3 crashes
+        9  node 3 abandons read 2 of a
+        9  node 3 abandons read 4 of a
+        9  node 3 is already down
+        9  node 4 has not finished read 1 of a
+        9  node 4 has not finished read 3 of a
+        9  node 0 has not finished read 5 of a
+        9  messages: 28 sent, 0 repeated, 14 lost
+
+    """
+  expect_story(input, stdout)
+}
+
+test "an answer is traced in a history's order, and so are its repairs" with scenarios {
+  input = """
+    crash 1
+    crash 2
+    write 4 T10 a Dusted
+    write 4 T2 a Waxed
+    wait 2
+    restart 1
+    read 3 a
+    read 3 a
+    wait 4
+    """
+  with_tool(() => {
+    lines = run_command("run - --trace", input: input).stdout.lines().map(line => copy line.trim())
+    expect lines.has("4    0 -> 3: answer 1 with T2, T10")
+    expect lines.filter(line => line.contains("node 3")) == [
+      "2  node 3 starts read 1 of a",
+      "2  node 3 starts read 2 of a",
+      "4  node 3 repairs T2 for read 1",
+      "4  node 3 repairs T10 for read 1",
+      "4  node 3 repairs T2 for read 2",
+      "4  node 3 repairs T10 for read 2",
+      "6  node 3 reports T2 confirmed (receipts from 2 of 3 owners)",
+      "6  node 3 reports T10 confirmed (receipts from 2 of 3 owners)",
+      "6  node 3 finishes read 1 of a (2 treatments)",
+      "6  node 3 finishes read 2 of a (2 treatments)",
+    ]
+  })
+}
+
+test "a read can't put control characters on the terminal" with scenarios {
+  input = "write 0 T\u{1b}1 a\u{1b} b\u{1b}\nwait 2\nread 0 a\u{1b}\nrecover\nread 0 a\u{1b}"
+  with_tool(() => {
+    played = run_command("run - --trace", input: input)
+    expect played.stdout.contains("(1 treatment)") and not played.stdout.contains("\u{1b}")
+  })
+}

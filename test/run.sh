@@ -51,3 +51,23 @@ test "$(grep -c confirmed backlog)" = 5000
 # The longest wait is over at once when there's nothing left to do.
 printf 'write 4 T1 amphora Dusted\nwait 4294967295\n' | timeout 30 "$PROGRAM" run - --nodes 1000 > idle
 test "$(tail -n 1 idle)" = '4294967295  messages: 6 sent, 0 repeated, 0 lost'
+
+# Each of 50,000 objects is left on one owner, and all are read and repaired at once.
+{
+  printf 'weather 100 0 1\n'
+  seq 50000 | sed 's/.*/write 0 T& vase-& Dusted/'
+  printf 'wait 1\ncrash 1\nweather 0 0 1\n'
+  seq 50000 | sed 's/.*/read 2 vase-&/'
+  printf 'wait 4\n'
+} | timeout 60 "$PROGRAM" run - --nodes 3 > reads
+test "$(grep -c 'node 2 repairs' reads)" = 50000
+test "$(grep -c 'node 2 finishes .* (1 treatment)' reads)" = 50000
+
+# One history of 50,000 treatments, all in need of repair, is listed in order.
+{
+  printf 'crash 1\ncrash 2\n'
+  seq 50000 -1 1 | sed 's/.*/write 4 T& amphora Dusted/'
+  printf 'wait 2\ncrash 4\nrestart 1\nread 3 amphora\nwait 4\n'
+} | timeout 60 "$PROGRAM" run - > history
+test "$(grep -c 'node 3 repairs' history)" = 50000
+test "$(sed -n 's/^T\([0-9]*\) *Dusted$/\1/p' history)" = "$(seq 50000)"
