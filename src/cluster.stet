@@ -1,10 +1,13 @@
 // Joins the nodes to the network and a clock, and states the rules that span several nodes.
-part progress
+part progress, quorum
 
+import ./history { History, has_no_repeats, is_fixed, rests_on }
 import ./layout { Layout, NodeId }
-import ./message { Envelope, Read, Record, Replica, clash, delivery, is_receipt, mentions }
+import ./message {
+  Envelope, Read, Record, Replica, Testimony, testifies, clash, delivery, is_receipt, mentions,
+}
 import ./network { Network, Weather, has_same_faults, only_sent, only_set_link }
-import ./node { Node, Reaction, Status, keeps_everything }
+import ./node { Node, Reaction, Status, has_majority, is_backed, keeps_everything }
 
 const retry_interval = 20  // ticks
 
@@ -29,6 +32,7 @@ pub type Cluster {
   pub readonly now: Int = 0,
   pub readonly read_count: Size = 0,
   next_retry: Int = retry_interval,
+  starts: ProofOnly<List<List<Node>>> = proof_only([]),  // the nodes as each read found them
 }
   claim @nodes.size == @layout.node_count
   claim every id, node in @nodes { node.id == id and node.layout == @layout }
@@ -40,6 +44,46 @@ pub type Cluster {
 
   claim every envelope: Envelope {
     if @network.carries(envelope) { is_truthful(@nodes, envelope) }
+  }
+
+  // So does every answer.
+  claim every node in @nodes {
+    every testimony: Testimony {
+      if node.reads.believes(testimony) { is_true(@nodes, @starts, testimony) }
+    }
+  }
+
+  claim every envelope: Envelope {
+    every testimony: Testimony {
+      if @network.carries(envelope) and testifies(envelope, testimony) {
+        is_true(@nodes, @starts, testimony)
+      }
+    }
+  }
+
+  // No question is asked before its read starts, so no answer is older than that.
+  claim @starts.size == @read_count
+  claim every node in @nodes {
+    every read, _ in node.reads.polls { 1 <= read.number <= @read_count }
+  }
+
+  claim every envelope: Envelope {
+    if @network.carries(envelope) and envelope.message is :ask(read) {
+      1 <= read.number <= @read_count
+    }
+  }
+
+  claim every start in @starts {
+    every replica: Replica {
+      if is_stored(start, replica) { is_stored(@nodes, replica) }
+    }
+  }
+
+  claim every method except [start_read] { identical(@starts, old @starts) }
+
+  // What a history has listed is as safe as what a coordinator has confirmed.
+  claim every node in @nodes {
+    every record in node.disk.listed { @majority_has_stored(record) }
   }
 
   // No copy is made up or altered: each is, word for word, what some conservator wrote.
@@ -56,8 +100,15 @@ pub type Cluster {
     }
   }
 
-  claim every method except [write] {
+  claim every method except [write, step, deliver, react] {
     every id, was in old @nodes { identical(@nodes[id].disk.accepted, was.disk.accepted) }
+  }
+
+  // A repair gives a record another coordinator, but only a conservator can write a new one.
+  claim every method except [write] {
+    every record: Record {
+      was_written(@nodes, record) == was_written(old @nodes, record)
+    }
   }
 
   claim every method { forgets_nothing(old self, self) }
@@ -93,6 +144,18 @@ pub spec fn is_truthful(nodes: [Node], envelope: Envelope) -> Bool {
   }
 }
 
+// Says of one message all that the cluster claims of those in flight.
+spec fn Cluster.is_sound(self, envelope: Envelope) -> Bool {
+  is_truthful(@nodes, envelope)
+    and (every testimony: Testimony {
+      if testifies(envelope, testimony) { is_true(@nodes, @starts, testimony) }
+    })
+    and (every record: Record {
+      if mentions(envelope.message, record) { was_written(@nodes, record) }
+    })
+    and if envelope.message is :ask(read) { 1 <= read.number <= @read_count } else { true }
+}
+
 pub spec fn Cluster.has_no_clash(self) -> Bool {
   every a: Record {
     every b: Record {
@@ -102,9 +165,12 @@ pub spec fn Cluster.has_no_clash(self) -> Bool {
 }
 
 pub spec fn Cluster.majority_has_stored(self, record: Record) -> Bool {
-  holders =
-    @layout.owners(record.object).count(owner => is_stored(@nodes, Replica { record, owner }))
-  2 * holders > @layout.owner_count
+  is_on_majority(@nodes, @layout, record)
+}
+
+spec fn is_on_majority(nodes: [Node], layout: Layout, record: Record) -> Bool {
+  holders = layout.owners(record.object).count(owner => is_stored(nodes, Replica { record, owner }))
+  2 * holders > layout.owner_count
 }
 
 pub fn Cluster.new(layout: Layout, seed: Int) -> Cluster {
@@ -140,7 +206,13 @@ pub fn Cluster.write(edit self, coordinator: NodeId, record: Record) {
 pub fn Cluster.start_read(edit self, reader: NodeId, object: Str) {
   claim fails == (old @down).has(reader)
   claim @read_count == old @read_count + 1
+  claim every record: Record {
+    predates(@starts, @layout, record, @read_count) == (old self).majority_has_stored(record)
+  }
 
+  claim identical(@starts[..old @read_count], old @starts)
+
+  @starts = proof_only(@starts + [@nodes])
   @read_count += 1
   if @down.has(reader) { fail NodeIsDown {} }
   send_all(edit @network, @nodes[reader].start_read(Read { number: @read_count, object }), @now)
@@ -201,6 +273,10 @@ pub fn Cluster.step(edit self, deadline: Int) -> Event? {
   claim old @now <= @now <= deadline and (result is not none or @now == deadline)
   claim if result is some(:delivered(_, reaction)) and reaction.confirmed is some(record) {
     @majority_has_stored(record)
+  }
+
+  claim if result is some(:delivered(_, reaction)) {
+    every history in reaction.finished { @is_right(history) }
   }
 
   // Nothing reaches a node that's down, or crosses a link that's cut.
@@ -265,7 +341,36 @@ fn Cluster.deliver(edit self) -> Event {
     @majority_has_stored(record)
   }
 
+  claim if result is :delivered(_, reaction) {
+    every history in reaction.finished { @is_right(history) }
+  }
+
   envelope = @network.arrive(@down) else return :lost
+  spec arrived = self
+  reaction = @react(envelope)
+  spec reacted = self
+  if reaction.reply is some(reply) { @network.send(reply, @now) }
+  send_all(edit @network, reaction.stores, @now)
+  prove only_sent(arrived.network, @network, @now)
+  prove if reaction.reply is some(reply) and @network.is_calm() {
+    @network.arrives_by(reply, @now + 1)
+  }
+
+  proof delivery_keeps_schedule(old self, arrived, reacted, self, envelope, reaction.reply)
+  :delivered(envelope, reaction)
+}
+
+// Has a node take a message that has just arrived.
+fn Cluster.react(edit self, envelope: Envelope) -> Reaction {
+  proved require @is_sound(envelope)
+  claim identical(self, Cluster { ..old self, nodes: @nodes })
+  claim if result.reply is some(reply) { @is_sound(reply) }
+  claim every sent in result.stores { @is_sound(sent) }
+  claim if result.confirmed is some(record) { @majority_has_stored(record) }
+  claim every history in result.finished { @is_right(history) }
+
+  claim @has_taken(old self, envelope, result.reply)
+
   reaction = @nodes[envelope.to].receive(envelope)
 
   // What was true of the disks still is, so no receipt has become a lie.
@@ -279,10 +384,53 @@ fn Cluster.deliver(edit self) -> Event {
     if was_written(old @nodes, record) { was_written(@nodes, record) }
   }
 
-  if reaction.reply is some(reply) { @network.send(reply, @now) }
-  send_all(edit @network, reaction.stores, @now)
+  prove every record: Record {
+    if is_on_majority(old @nodes, @layout, record) { is_on_majority(@nodes, @layout, record) }
+  } by {
+    majority_stays(old @nodes, @nodes, @layout, record)
+  }
+
+  prove every testimony: Testimony {
+    if (old @nodes)[envelope.to].is_told(envelope, testimony) {
+      is_true(@nodes, @starts, testimony)
+    }
+  }
+
+  prove every replica: Replica {
+    if is_stored(@nodes, replica) { was_written(old @nodes, replica.record) }
+  }
+
+  prove every record in reaction.repairs { was_written(old @nodes, record) }
+  prove every history in reaction.finished { is_right(@nodes, @starts, @layout, history) } by {
+    follows_from_true_answers(@nodes, @starts, @layout, @nodes[envelope.to].disk.receipts, history)
+  }
+
+  prove every record in @nodes[envelope.to].disk.listed {
+    is_on_majority(@nodes, @layout, record)
+  } by {
+    cases (old @nodes)[envelope.to].disk.listed.has(record)
+  }
+
+  prove every id, node in @nodes {
+    every record in node.disk.listed { is_on_majority(@nodes, @layout, record) }
+  } by {
+    cases id == envelope.to
+  }
+
+  prove every record: Record {
+    if reaction.reply is some(reply) and mentions(reply.message, record) {
+      was_written(@nodes, record)
+    }
+  } by {
+    cases envelope.message is :ask(_)
+  }
+
+  prove every sent in reaction.stores {
+    sent.message is :store(record) and was_written(@nodes, record)
+  }
+
   prove if reaction.confirmed is some(record) { @status(envelope.to, record) == :confirmed }
-  :delivered(envelope, reaction)
+  reaction
 }
 
 fn Cluster.retry(edit self, id: NodeId) {

@@ -55,3 +55,13 @@ pub spec fn is_owners_receipt(envelope: Envelope, replica: Replica) -> Bool {
     and envelope.message is :stored(record)
     and record == replica.record
 }
+
+// What an answer to a read says of one record: that its owner has stored it, or that it hasn't.
+pub data Testimony { read: Read, replica: Replica, is_stored: Bool }
+
+pub spec fn testifies(envelope: Envelope, testimony: Testimony) -> Bool {
+  envelope.message is :answer(read, records)
+    and read == testimony.read
+    and envelope.from == testimony.replica.owner
+    and records.has(testimony.replica.record) == testimony.is_stored
+}

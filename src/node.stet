@@ -5,12 +5,13 @@
 // that the layout gives it, and a possible *fallback* for all the others. Any node can read an
 // object's history from its owners.
 import ./catalog { Catalog }
-import ./history { History }
+import ./history { History, is_fixed, rests_on }
 import ./layout { Layout, NodeId }
 import ./message {
-  Envelope, Message, Read, Record, Replica, delivery, is_owners_receipt, is_receipt, mentions,
+  Envelope, Message, Read, Record, Replica, Testimony, testifies, delivery, is_owners_receipt,
+  is_receipt, mentions,
 }
-import ./reads { Reads, merged }
+import ./reads { Draft, Reads, merged, was_drafted }
 
 pub type Status = provisional | confirmed
 
@@ -86,6 +87,11 @@ pub type Node {
     }
   }
 
+  // A history waits for each record that it can't list yet.
+  claim every _, draft in @reads.drafts {
+    is_backed(draft.history, draft.unconfirmed, @disk.receipts, @layout)
+  }
+
   // Nothing that's stored, accepted or acknowledged is ever forgotten.
   claim every method {
     @id == old @id and @layout == old @layout and keeps_everything(old @disk, @disk)
@@ -94,8 +100,17 @@ pub type Node {
   // Only a message can change the hints. No crash, timer or new record does.
   claim every method except [receive, hold, release] { identical(@disk.hints, old @disk.hints) }
 
-  // Only a conservator can give it a record to coordinate.
-  claim every method except [accept] { identical(@disk.accepted, old @disk.accepted) }
+  // Only a conservator or a repair can give it a record to coordinate.
+  claim every method except [accept, accept_all, receive, note_answer] {
+    identical(@disk.accepted, old @disk.accepted)
+  }
+
+  // Only an answer tells it what's on an owner's disk.
+  claim every method except [receive, note_answer] {
+    every testimony: Testimony {
+      if @reads.believes(testimony) { (old self).reads.believes(testimony) }
+    }
+  }
 
   // Short of a crash, only its receipt stops the retries of a replica.
   claim every method except [crash] {
@@ -106,6 +121,82 @@ pub type Node {
 
 // Says whether a retry has already found this replica unanswered, so that the next will send it.
 pub spec fn Node.is_chasing(self, replica: Replica) -> Bool { @chases.has(replica) }
+
+// Says that each of a history's records is in all of its answers, has receipts from a majority, or
+// is still being waited for.
+pub spec fn is_backed(
+  history: History,
+  unconfirmed: Set<Record>,
+  receipts: Set<Replica>,
+  layout: Layout,
+) -> Bool {
+  opaque
+  is_fixed(history, layout) and every record in history.records {
+    unconfirmed.has(record)
+      or has_majority(receipts, layout, record)
+      or every _, answer in history.answers { answer.has(record) }
+  }
+}
+
+pub spec fn has_majority(receipts: Set<Replica>, layout: Layout, record: Record) -> Bool {
+  2 * layout.owners(record.object).count(owner => receipts.has(Replica { record, owner }))
+    > layout.owner_count
+}
+
+proof fn stays_backed(
+  history: History,
+  unconfirmed: Set<Record>,
+  was: Set<Replica>,
+  now: Set<Replica>,
+  layout: Layout,
+) {
+  require every replica in was { now.has(replica) }
+  claim if is_backed(history, unconfirmed, was, layout) {
+    is_backed(history, unconfirmed, now, layout)
+  }
+
+  prove every record in history.records {
+    if has_majority(was, layout, record) { has_majority(now, layout, record) }
+  }
+}
+
+proof fn drops_confirmed(
+  drafts: Map<Read, Draft>,
+  history: History,
+  unconfirmed: Set<Record>,
+  confirmed: Record,
+  receipts: Set<Replica>,
+  layout: Layout,
+) {
+  require was_drafted(drafts, history, unconfirmed, confirmed),
+    has_majority(receipts, layout, confirmed)
+  require every _, draft in drafts {
+    is_backed(draft.history, draft.unconfirmed, receipts, layout)
+  }
+
+  claim is_backed(history, unconfirmed, receipts, layout)
+
+  draft = drafts[history.read]
+  prove is_backed(history, draft.unconfirmed, receipts, layout)
+}
+
+// Says that this message, or an earlier one, has told the node so.
+pub spec fn Node.is_told(self, envelope: Envelope, testimony: Testimony) -> Bool {
+  @reads.believes(testimony) or testifies(envelope, testimony)
+}
+
+pub spec fn Node.is_told_of(self, envelope: Envelope, record: Record) -> Bool {
+  any testimony: Testimony {
+    testimony.is_stored and testimony.replica.record == record and @is_told(envelope, testimony)
+  }
+}
+
+// Says that the records of these histories have been added to the listed ones, and no others have.
+pub spec fn lists_just(was: Set<Record>, now: Set<Record>, histories: [History]) -> Bool {
+  every record: Record {
+    now.has(record) == (was.has(record) or any history in histories { history.records.has(record) })
+  }
+}
 
 pub spec fn keeps_everything(was: Disk, now: Disk) -> Bool {
   (every record in was.records { now.records.has(record) })
@@ -183,6 +274,11 @@ pub fn Node.retry(edit self) -> List<Envelope> {
     }
   }
 
+  claim identical(@reads, old @reads)
+  claim every envelope in result {
+    if envelope.message is :ask(read) { @reads.polls.has(read) }
+  }
+
   // A fallback never gives up on an owner.
   claim every replica, _ in @disk.hints { result.has(delivery(@id, replica)) }
 
@@ -221,12 +317,34 @@ pub fn Node.retry(edit self) -> List<Envelope> {
     }
   }
 
+  prove every replica in @disk.awaited {
+    if (old self).is_chasing(replica) { outgoing.has(delivery(@id, replica)) }
+  }
+
+  @add_handovers(edit outgoing)
+  if not @reads.polls.is_empty() { @add_questions(edit outgoing) }
+  outgoing
+}
+
+fn Node.add_handovers(self, edit outgoing: List<Envelope>) {
+  claim every sent in old outgoing { outgoing.has(sent) }
+  claim every replica, _ in @disk.hints { outgoing.has(delivery(@id, replica)) }
+  claim every sent in outgoing {
+    (old outgoing).has(sent) or any replica, _ in @disk.hints { sent == delivery(@id, replica) }
+  }
+
   for replica, _ in @disk.hints {
     outgoing.push(@envelope(replica.owner, :store(replica.record)))
   }
+}
 
-  if @reads.polls.is_empty() { return outgoing }
-  outgoing + @reads.unanswered(@layout).map(((read, owner)) => @envelope(owner, :ask(read)))
+fn Node.add_questions(self, edit outgoing: List<Envelope>) {
+  claim every sent in old outgoing { outgoing.has(sent) }
+  claim every sent in outgoing {
+    (old outgoing).has(sent) or (sent.message is :ask(read) and @reads.polls.has(read))
+  }
+
+  for (read, owner) in @reads.unanswered(@layout) { outgoing.push(@envelope(owner, :ask(read))) }
 }
 
 // Stays with a fallback that answers, and moves on from one that doesn't. Asking again is how a
@@ -283,6 +401,8 @@ pub fn Node.receive(edit self, envelope: Envelope) -> Reaction {
     }
   }
 
+  claim if result.reply is some(reply) { not (reply.message is :ask(_)) }
+
   // An owner answers every question, with just the records of that object that it has stored.
   claim if envelope.message is :ask(read) and @layout.owners(read.object).has(@id) {
     result.reply is some(reply) and reply.to == envelope.from and reply.message is :answer(_, _)
@@ -306,8 +426,37 @@ pub fn Node.receive(edit self, envelope: Envelope) -> Reaction {
 
   // And it does believe every receipt that it was waiting for.
   claim every replica: Replica {
-    @disk.awaited.has(replica)
-      == ((old @disk.awaited).has(replica) and not is_receipt(envelope, replica))
+    if (old @disk.accepted).has(replica.record) or not result.repairs.has(replica.record) {
+      @disk.awaited.has(replica)
+        == ((old @disk.awaited).has(replica) and not is_receipt(envelope, replica))
+    }
+  }
+
+  // It only takes on a record to repair it, and only repairs what an owner says that it has stored.
+  claim every record: Record {
+    @disk.accepted.has(record) == ((old @disk.accepted).has(record) or result.repairs.has(record))
+  }
+
+  claim every record in result.repairs { (old self).is_told_of(envelope, record) }
+
+  // A history is only given out once each of its records is known to be on a majority of the disks.
+  claim every history in result.finished { is_backed(history, Set(), @disk.receipts, @layout) }
+
+  claim every history in result.finished {
+    every testimony: Testimony {
+      if rests_on(history, testimony) { (old self).is_told(envelope, testimony) }
+    }
+  }
+
+  claim lists_just(old @disk.listed, @disk.listed, result.finished)
+  claim every read, _ in @reads.polls { (old @reads.polls).has(read) }
+
+  claim every sent in result.stores {
+    sent.message is :store(record) and @disk.accepted.has(record)
+  }
+
+  claim every testimony: Testimony {
+    if @reads.believes(testimony) { (old self).is_told(envelope, testimony) }
   }
 
   // It only gives a receipt for what's on its own disk, or passes on one from the owner.
@@ -413,34 +562,153 @@ fn Node.note_receipt(edit self, replica: Replica) -> Record? {
   if not @disk.awaited.swap_remove(replica) { return none }
   _ = @chases.swap_remove(replica)
   @disk.receipts.add(replica)
+  prove every _, draft in @reads.drafts {
+    is_backed(draft.history, draft.unconfirmed, @disk.receipts, @layout)
+  } by {
+    stays_backed(draft.history, draft.unconfirmed, old @disk.receipts, @disk.receipts, @layout)
+  }
+
   if was == :provisional and @status(replica.record) == :confirmed { replica.record } else { none }
 }
 
 // A record that's in all of a majority's answers is known to be on a majority of the disks. Any
 // other may not be, and if it were listed as it is, a later history could leave it out.
 fn Node.note_answer(edit self, read: Read, owner: NodeId, records: [Record]) -> Reaction {
+  spec envelope = Envelope { from: owner, to: (old @id), message: :answer(read, records) }
+  claim identical(result, Reaction {
+    repairs: result.repairs,
+    stores: result.stores,
+    finished: result.finished,
+  })
+
+  claim identical(@disk.records, old @disk.records)
+    and identical(@disk.receipts, old @disk.receipts)
+  claim takes_on(old @disk, @disk, result.repairs)
+  claim every sent in result.stores {
+    sent.message is :store(record) and @disk.accepted.has(record)
+  }
+
+  claim every record in result.repairs { (old self).is_told_of(envelope, record) }
+  claim every history in result.finished { is_backed(history, Set(), @disk.receipts, @layout) }
+
+  claim every testimony: Testimony {
+    if @reads.believes(testimony)
+        or any history in result.finished { rests_on(history, testimony) } {
+      (old self).is_told(envelope, testimony)
+    }
+  }
+
+  claim lists_just(old @disk.listed, @disk.listed, result.finished)
+  claim every other, _ in @reads.polls { (old @reads.polls).has(other) }
+
   answers = @reads.note_answer(read, owner, records, @layout) else return Reaction {}
-  history = History { read, records: merged(answers) }
+  history = History { read, records: merged(answers), answers }
   repairs = history.records.filter(record => {
     answers.any((_, answer) => not answer.has(record)) and @status(record) == :provisional
   })
+
+  prove every record in history.records {
+    repairs.has(record)
+      or has_majority(@disk.receipts, @layout, record)
+      or every _, answer in answers { answer.has(record) }
+  }
 
   if repairs.is_empty() {
     @disk.listed.extend(history.records)
     return Reaction { finished: [history] }
   }
 
-  var stores = List<Envelope>()
-  for record in repairs { stores.append(@accept(record)) }
+  prove every record in repairs { (old self).is_told_of(envelope, record) } by {
+    prove every sender, answer in answers {
+      if answer.has(record) {
+        (old self).is_told(envelope, Testimony {
+          read,
+          replica: Replica { record, owner: sender },
+          is_stored: true,
+        })
+      }
+    }
+  }
+
   @reads.await_repairs(history, repairs)
-  Reaction { repairs, stores }
+  Reaction { repairs, stores: @accept_all(repairs) }
+}
+
+fn Node.accept_all(edit self, records: [Record]) -> List<Envelope> {
+  claim takes_on(old @disk, @disk, records)
+  claim identical(@disk, Disk { ..old @disk, accepted: @disk.accepted, awaited: @disk.awaited })
+  claim identical(@reads, old @reads)
+  claim every sent in result {
+    sent.message is :store(record) and @disk.accepted.has(record)
+  }
+
+  var stores = List<Envelope>()
+  for at, record in records {
+    invariant takes_on(old @disk, @disk, records[..at])
+
+    stores.append(@accept(record))
+  }
+
+  stores
+}
+
+// Says that a node has become the coordinator of these records, and awaits others as it did.
+spec fn takes_on(was: Disk, now: Disk, records: [Record]) -> Bool {
+  (every record: Record {
+    now.accepted.has(record) == (was.accepted.has(record) or records.has(record))
+  })
+    and every replica: Replica {
+      if was.accepted.has(replica.record) or not records.has(replica.record) {
+        now.awaited.has(replica) == was.awaited.has(replica)
+      }
+    }
 }
 
 fn Node.finish_reads(edit self, confirmed: Record?) -> List<History> {
+  proved require if confirmed is some(record) { @status(record) == :confirmed }
+  claim identical(@disk, Disk { ..old @disk, listed: @disk.listed })
+  claim identical(@reads.polls, old @reads.polls)
+  claim lists_just(old @disk.listed, @disk.listed, result)
+  claim every history in result { is_backed(history, Set(), @disk.receipts, @layout) }
+
+  claim every history in result {
+    every testimony: Testimony {
+      if rests_on(history, testimony) { (old @reads).believes(testimony) }
+    }
+  }
+
   record = confirmed else return []
   finished = @reads.note_confirmed(record)
-  for history in finished { @disk.listed.extend(history.records) }
+  prove has_majority(@disk.receipts, @layout, record)
+  prove every history in finished { is_backed(history, Set(), @disk.receipts, @layout) } by {
+    drops_confirmed(old @reads.drafts, history, Set(), record, @disk.receipts, @layout)
+  }
+
+  prove every _, draft in @reads.drafts {
+    is_backed(draft.history, draft.unconfirmed, @disk.receipts, @layout)
+  } by {
+    drops_confirmed(
+      old @reads.drafts,
+      draft.history,
+      draft.unconfirmed,
+      record,
+      @disk.receipts,
+      @layout,
+    )
+  }
+
+  list_all(edit @disk.listed, finished)
   finished
+}
+
+fn list_all(edit listed: Set<Record>, histories: [History]) {
+  claim lists_just(old listed, listed, histories)
+
+  for at, history in histories {
+    invariant lists_just(old listed, listed, histories[..at])
+
+    listed.extend(history.records)
+  }
 }
 
 fn Node.envelope(self, to: NodeId, take message: Message) -> Envelope {

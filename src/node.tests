@@ -1,3 +1,5 @@
+import ./history { Answers }
+
 // On a ring of 5 or 10 nodes, the owners of the object "a" start at node 0.
 const five_nodes = Layout { node_count: 5, owner_count: 3 }
 const cleaning = Record { reference: "T1", object: "a", treatment: "Cleaned the glaze" }
@@ -200,8 +202,9 @@ test "a read asks each owner, and from the first retry asks again until a majori
   expect node.asked_owners() == [0, 1, 2]
   expect node.hear(1, :answer(first_read, [cleaning])) == Reaction {}
   expect node.asked_owners() == [0, 2] and node.has_work()
+  answers: Answers = Map.of_pairs([(1, Set.of([cleaning])), (2, Set.of([cleaning]))])
   expect node.hear(2, :answer(first_read, [cleaning]))
-    == Reaction { finished: [History { read: first_read, records: [cleaning] }] }
+    == Reaction { finished: [History { read: first_read, records: [cleaning], answers }] }
   expect node.retry().is_empty() and not node.has_work()
   expect node.disk == Disk { listed: Set.of([cleaning]) }
 }
@@ -213,7 +216,11 @@ fn Node.read_unevenly(edit self) -> Reaction {
   @hear(1, :answer(first_read, [waxing]))
 }
 
-const both = History { read: first_read, records: [cleaning, waxing] }
+const both = History {
+  read: first_read,
+  records: [cleaning, waxing],
+  answers: Map.of_pairs([(0, Set.of([cleaning, waxing])), (1, Set.of([waxing]))]),
+}
 
 test "a record that an answer lacks is repaired, and the read finishes when that's confirmed" {
   var node = Node.new(4, five_nodes)

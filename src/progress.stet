@@ -31,14 +31,10 @@ pub spec fn has_caught_up(earlier: Cluster, later: Cluster) -> Bool {
   }
 }
 
-// Says that time may have passed, but that nobody has written a record or changed a fault.
+// Says that time may have passed, but that nobody has changed a fault or put a delivery off.
 pub spec fn ran_undisturbed(earlier: Cluster, later: Cluster) -> Bool {
   opaque
-  keeps_schedule(earlier, later)
-    and forgets_nothing(earlier, later)
-    and every id, was in earlier.nodes {
-      identical(later.nodes[id].disk.accepted, was.disk.accepted)
-    }
+  keeps_schedule(earlier, later) and forgets_nothing(earlier, later)
 }
 
 pub proof fn runs_join(first: Cluster, second: Cluster, third: Cluster) {
@@ -75,8 +71,8 @@ pub proof fn catches_up(earlier: Cluster, later: Cluster) {
 
 pub proof fn confirms_everything(earlier: Cluster, later: Cluster) {
   require ran_undisturbed(earlier, later), has_caught_up(earlier, later), earlier.has_no_faults()
-  claim every node in later.nodes {
-    every record in node.disk.accepted {
+  claim every id, node in later.nodes {
+    every record in earlier.nodes[id].disk.accepted {
       node.status(record) == :confirmed and every owner in later.layout.owners(record.object) {
         is_stored(later.nodes, Replica { record, owner })
       }
@@ -84,11 +80,9 @@ pub proof fn confirms_everything(earlier: Cluster, later: Cluster) {
   }
 
   prove every id, node in later.nodes {
-    every record in node.disk.accepted {
+    every record in earlier.nodes[id].disk.accepted {
       every owner in later.layout.owners(record.object) {
-        earlier.can_talk(id, owner)
-          and earlier.nodes[id].disk.accepted.has(record)
-          and node.disk.receipts.has(Replica { record, owner })
+        earlier.can_talk(id, owner) and node.disk.receipts.has(Replica { record, owner })
       }
     }
   }
@@ -121,7 +115,8 @@ spec fn keeps_schedule(earlier: Cluster, later: Cluster) -> Bool {
         every tick: Int {
           if earlier.can_talk(id, replica.owner)
               and earlier.layout.owners(replica.record.object).has(replica.owner) {
-            (not earlier.has_receipt_by(id, replica, tick)
+            (not earlier.nodes[id].disk.accepted.has(replica.record)
+                or not earlier.has_receipt_by(id, replica, tick)
                 or later.has_receipt_by(id, replica, tick))
               and (not earlier.hands_over_by(id, replica, tick)
                 or later.hands_over_by(id, replica, tick))
@@ -156,4 +151,93 @@ spec fn only_retried(earlier: Cluster, later: Cluster) -> Bool {
         if was.is_chasing(replica) { later.nodes[id].is_chasing(replica) }
       }
     }
+}
+
+// Says that a copy or a receipt has had its effect on the node that it was for.
+spec fn Cluster.has_taken(self, earlier: Cluster, envelope: Envelope, reply: Envelope?) -> Bool {
+  match envelope.message {
+    :store(record) => not @layout.owners(record.object).has(envelope.to)
+      or (is_stored(@nodes, Replica { record, owner: envelope.to })
+        and reply == Envelope { from: envelope.to, to: envelope.from, message: :stored(record) })
+    :stored(record) => envelope.to >= @nodes.size
+      or envelope.to >= earlier.nodes.size
+      or not earlier.nodes[envelope.to].disk.accepted.has(record)
+      or not @nodes[envelope.to].disk.awaited.has(Replica { record, owner: envelope.from })
+    else => true
+  }
+}
+
+// A message leaves the network, its node reacts, and the replies are sent. Whatever was relying on
+// that message is then done, or can rely on its reply.
+proof fn delivery_keeps_schedule(
+  earlier: Cluster,
+  arrived: Cluster,
+  reacted: Cluster,
+  later: Cluster,
+  envelope: Envelope,
+  reply: Envelope?,
+) {
+  require identical(arrived, Cluster { ..earlier, network: arrived.network })
+  require identical(reacted, Cluster { ..arrived, nodes: reacted.nodes })
+  require identical(later, Cluster { ..reacted, network: later.network })
+  require has_same_faults(earlier.network, arrived.network),
+    only_sent(arrived.network, later.network, earlier.now)
+  require keeps_schedule(arrived, reacted), reacted.has_taken(arrived, envelope, reply)
+  require every packet in earlier.network.in_flight() {
+    sent = packet.envelope
+    arrived.network.in_flight().has(packet)
+      or (packet.due == earlier.now
+        and (sent == envelope
+          or earlier.down.has(sent.to)
+          or earlier.network.is_cut(sent.from, sent.to)))
+  }
+
+  require if reply is some(sent) and earlier.network.is_calm() {
+    later.network.arrives_by(sent, earlier.now + 1)
+  }
+
+  claim keeps_schedule(earlier, later)
+
+  prove every sent: Envelope {
+    every tick: Int {
+      if reacted.network.arrives_by(sent, tick) { later.network.arrives_by(sent, tick) }
+    }
+  }
+
+  prove every sent: Envelope {
+    every tick: Int {
+      if earlier.network.arrives_by(sent, tick) and earlier.can_talk(sent.from, sent.to) {
+        arrived.network.arrives_by(sent, tick) or (sent == envelope and earlier.now <= tick)
+      }
+    }
+  }
+
+  prove every id in 0..earlier.nodes.size {
+    every replica: Replica {
+      every tick: Int {
+        if earlier.can_talk(id, replica.owner)
+            and earlier.layout.owners(replica.record.object).has(replica.owner)
+            and earlier.nodes[id].disk.accepted.has(replica.record)
+            and earlier.has_receipt_by(id, replica, tick) {
+          later.has_receipt_by(id, replica, tick)
+        }
+      }
+    }
+  } by {
+    cases arrived.has_receipt_by(id, replica, tick)
+  }
+
+  prove every id in 0..earlier.nodes.size {
+    every replica: Replica {
+      every tick: Int {
+        if earlier.can_talk(id, replica.owner)
+            and earlier.layout.owners(replica.record.object).has(replica.owner)
+            and earlier.hands_over_by(id, replica, tick) {
+          later.hands_over_by(id, replica, tick)
+        }
+      }
+    }
+  } by {
+    cases arrived.hands_over_by(id, replica, tick)
+  }
 }

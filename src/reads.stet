@@ -1,11 +1,10 @@
 // What a node remembers of its open reads. A read is a *poll* until a majority of its owners have
 // answered, and then a *draft* until the records that it's repairing are confirmed.
-import ./history { History, in_order }
+import ./history {
+  Answers, History, has_no_repeats, in_order, is_in_any, is_majority, rests_on, says,
+}
 import ./layout { Layout, NodeId }
-import ./message { Read, Record }
-
-// What each owner that has answered had stored.
-pub type Answers = Map<NodeId, Set<Record>>
+import ./message { Read, Record, Testimony }
 
 pub data Draft { history: History, unconfirmed: Set<Record> }
 
@@ -13,6 +12,12 @@ pub type Reads {
   pub readonly polls: Map<Read, Answers> = Map(),
   pub readonly drafts: Map<Read, Draft> = Map(),
   waiters: Map<Record, Set<Read>> = Map(),  // so that a confirmation needn't search every draft
+}
+  claim every read, draft in @drafts { draft.history.read == read }
+
+pub spec fn Reads.believes(self, testimony: Testimony) -> Bool {
+  (@polls.get(testimony.read) is some(answers) and says(answers, testimony))
+    or (@drafts.get(testimony.read) is some(draft) and rests_on(draft.history, testimony))
 }
 
 pub fn Reads.new() -> Reads { Reads {} }
@@ -27,6 +32,8 @@ pub fn Reads.start(edit self, read: Read) { @polls[read] = Map() }
 
 // Lists the owners that each poll is still waiting for.
 pub fn Reads.unanswered(self, layout: Layout) -> List<(Read, NodeId)> {
+  claim every (read, _) in result { @polls.has(read) }
+
   var questions = List<(Read, NodeId)>()
   for read in by_number(@polls.keys()) {
     for owner in layout.owners(read.object) {
@@ -45,6 +52,21 @@ pub fn Reads.note_answer(
   records: [Record],
   layout: Layout,
 ) -> Answers? {
+  claim if result is some(answers) { is_majority(answers, read, layout) }
+  claim identical(@drafts, old @drafts)
+  claim every other, _ in @polls { (old @polls).has(other) }
+
+  // Nothing is believed that some answer didn't say.
+  claim every testimony: Testimony {
+    if @believes(testimony)
+        or (result is some(answers) and testimony.read == read and says(answers, testimony)) {
+      (old self).believes(testimony)
+        or (testimony.read == read
+          and testimony.replica.owner == from
+          and records.has(testimony.replica.record) == testimony.is_stored)
+    }
+  }
+
   edit answers = try @polls.get(read)
   owners = layout.owners(read.object)
   if answers.has(from) or not owners.has(from) { return none }
@@ -55,8 +77,19 @@ pub fn Reads.note_answer(
 
 // Returns every record in the answers, once, in a history's order.
 pub fn merged(answers: Answers) -> List<Record> {
+  claim every record: Record { result.has(record) == is_in_any(answers, record) }
+  claim has_no_repeats(result)
+
   var records = Set<Record>()
-  for _, answer in answers { records.add_all(answer) }
+  answered = answers.values()
+  for at, answer in answered {
+    invariant every record: Record {
+      records.has(record) == any earlier in answered[..at] { earlier.has(record) }
+    }
+
+    records.add_all(answer)
+  }
+
   in_order(records.keys())
 }
 
@@ -69,9 +102,21 @@ pub fn Reads.await_repairs(edit self, take history: History, repairs: [Record]) 
 
 // Ends the reads that were waiting for just this record, and returns their histories.
 pub fn Reads.note_confirmed(edit self, record: Record) -> List<History> {
+  claim identical(@polls, old @polls)
+  claim every history in result { was_drafted(old @drafts, history, Set(), record) }
+  claim every _, draft in @drafts {
+    was_drafted(old @drafts, draft.history, draft.unconfirmed, record)
+  }
+
   waiting = @waiters.swap_remove(record) else return []
   var finished = List<History>()
   for read in by_number(waiting.keys()) {
+    invariant every history in finished { was_drafted(old @drafts, history, Set(), record) }
+    invariant every key, draft in @drafts {
+      key == draft.history.read
+        and was_drafted(old @drafts, draft.history, draft.unconfirmed, record)
+    }
+
     edit draft = @drafts.get(read) else panic("only a draft waits for a record")
     draft.unconfirmed.swap_remove(record)
     if draft.unconfirmed.is_empty() {
@@ -81,4 +126,16 @@ pub fn Reads.note_confirmed(edit self, record: Record) -> List<History> {
   }
 
   finished
+}
+
+// Says that a history was among the drafts, and has stopped waiting for no record but this one.
+pub spec fn was_drafted(
+  drafts: Map<Read, Draft>,
+  history: History,
+  unconfirmed: Set<Record>,
+  confirmed: Record,
+) -> Bool {
+  drafts.get(history.read) is some(draft)
+    and identical(draft.history, history)
+    and every record in draft.unconfirmed { record == confirmed or unconfirmed.has(record) }
 }

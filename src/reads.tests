@@ -47,8 +47,12 @@ expect merged(Map.of_pairs([(0, Set.of([dusting])), (1, Set.of([dusting, waxing]
 
 test "a draft waits for all of its repairs, and those that end together go by number" {
   var reads = started([4])
-  histories =
-    [1, 2, 3].map(number => History { read: numbered(number), records: [waxing, dusting] })
+  histories = [1, 2, 3].map(number => History {
+    read: numbered(number),
+    records: [waxing, dusting],
+    answers: Map(),
+  })
+
   reads.await_repairs(histories[2], [waxing])
   reads.await_repairs(histories[1], [waxing, dusting])
   reads.await_repairs(histories[0], [waxing])

@@ -126,10 +126,11 @@ fn Session.wait(edit self, ticks: u32) {
   claim @cluster.now == old @cluster.now + ticks
   claim if ticks > catch_up_ticks { has_caught_up(old @cluster, @cluster) }
 
-  // Once the outages end, every record reaches all of its owners and is confirmed.
+  // Once the outages end, every record reaches all of its owners and is confirmed. A repair
+  // that starts during the wait may take longer.
   claim if ticks > catch_up_ticks and (old @cluster).has_no_faults() {
-    every node in @cluster.nodes {
-      every record in node.disk.accepted {
+    every id, node in @cluster.nodes {
+      every record in (old @cluster).nodes[id].disk.accepted {
         if node.status(record) returns status {
           status == :confirmed and every owner in @cluster.layout.owners(record.object) {
             is_stored(@cluster.nodes, Replica { record, owner })

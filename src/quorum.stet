@@ -1,0 +1,113 @@
+// Proves that a history is right. Nothing here is ever run.
+//
+// Any two majorities of an object's owners share one. So if a majority had a record when a read
+// started, one of the owners that answer the read has it, and says so.
+part of cluster
+
+// Says that a history has each record once, that a majority has stored each, and that it leaves out
+// none that a majority had stored when its read started.
+pub spec fn Cluster.is_right(self, history: History) -> Bool {
+  is_right(@nodes, @starts, @layout, history)
+}
+
+spec fn is_right(nodes: [Node], starts: [List<Node>], layout: Layout, history: History) -> Bool {
+  has_no_repeats(history.records)
+    and (every record in history.records {
+      record.object == history.read.object and is_on_majority(nodes, layout, record)
+    })
+    and every record: Record {
+      if record.object == history.read.object
+          and predates(starts, layout, record, history.read.number) {
+        history.records.has(record)
+      }
+    }
+}
+
+// Says that a majority of its owners had stored the record when this read started.
+spec fn predates(starts: [List<Node>], layout: Layout, record: Record, number: Int) -> Bool {
+  1 <= number <= starts.size and is_on_majority(starts[number - 1], layout, record)
+}
+
+// An owner that says it has a record does. One that leaves it out didn't when the read started.
+spec fn is_true(nodes: [Node], starts: [List<Node>], testimony: Testimony) -> Bool {
+  is_asked_for = testimony.replica.record.object == testimony.read.object
+  1 <= testimony.read.number <= starts.size
+    and if testimony.is_stored {
+      is_asked_for and is_stored(nodes, testimony.replica)
+    } else {
+      not (is_asked_for and is_stored(starts[testimony.read.number - 1], testimony.replica))
+    }
+}
+
+proof fn majority_stays(earlier: [Node], later: [Node], layout: Layout, record: Record) {
+  require every replica: Replica {
+    if is_stored(earlier, replica) { is_stored(later, replica) }
+  }
+
+  claim if is_on_majority(earlier, layout, record) { is_on_majority(later, layout, record) }
+}
+
+proof fn follows_from_true_answers(
+  nodes: [Node],
+  starts: [List<Node>],
+  layout: Layout,
+  receipts: Set<Replica>,
+  history: History,
+) {
+  require is_backed(history, Set(), receipts, layout)
+  require every replica in receipts { is_stored(nodes, replica) }
+  require every testimony: Testimony {
+    if rests_on(history, testimony) { is_true(nodes, starts, testimony) }
+  }
+
+  claim is_right(nodes, starts, layout, history)
+
+  prove is_fixed(history, layout)
+
+  read = history.read
+  owners = layout.owners(read.object)
+  prove every record in history.records { record.object == read.object } by {
+    prove every owner, answer in history.answers {
+      if answer.has(record) {
+        rests_on(history, Testimony { read, replica: Replica { record, owner }, is_stored: true })
+      }
+    }
+  }
+
+  prove every record in history.records { is_on_majority(nodes, layout, record) } by {
+    prove if has_majority(receipts, layout, record) { is_on_majority(nodes, layout, record) }
+
+    prove every owner, answer in history.answers {
+      if answer.has(record) {
+        rests_on(history, Testimony { read, replica: Replica { record, owner }, is_stored: true })
+      }
+    }
+
+    prove if every _, answer in history.answers { answer.has(record) } {
+      is_on_majority(nodes, layout, record)
+    } by {
+      prove every owner in owners {
+        if history.answers.has(owner) { is_stored(nodes, Replica { record, owner }) }
+      }
+    }
+  }
+
+  prove every record: Record {
+    if record.object == read.object and predates(starts, layout, record, read.number) {
+      history.records.has(record)
+    }
+  } by {
+    counts_overlap(
+      owners,
+      owner => history.answers.has(owner),
+      owner => is_stored(starts[read.number - 1], Replica { record, owner }),
+    )
+    prove every owner, answer in history.answers {
+      answer.has(record) or rests_on(history, Testimony {
+        read,
+        replica: Replica { record, owner },
+        is_stored: false,
+      })
+    }
+  }
+}
