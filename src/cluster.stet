@@ -4,7 +4,7 @@ part progress, quorum
 import ./history { History, has_no_repeats, is_fixed, rests_on }
 import ./layout { Layout, NodeId }
 import ./message {
-  Envelope, Read, Record, Replica, Testimony, testifies, clash, delivery, is_receipt, mentions,
+  Envelope, Read, Record, Replica, Testimony, clash, delivery, is_receipt, mentions, testifies,
 }
 import ./network { Network, Weather, has_same_faults, only_sent, only_set_link }
 import ./node { Node, Reaction, Status, has_majority, is_backed, keeps_everything }

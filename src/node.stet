@@ -3,13 +3,15 @@
 //
 // Every node is the *coordinator* of the records that conservators hand to it, an *owner* of those
 // that the layout gives it, and a possible *fallback* for all the others. Any node can read an
-// object's history from its owners.
+// object's history from its owners, and those rules are in reader.stet.
+part reader
+
 import ./catalog { Catalog }
 import ./history { History, is_fixed, rests_on }
 import ./layout { Layout, NodeId }
 import ./message {
-  Envelope, Message, Read, Record, Replica, Testimony, testifies, delivery, is_owners_receipt,
-  is_receipt, mentions,
+  Envelope, Message, Read, Record, Replica, Testimony, delivery, is_owners_receipt, is_receipt,
+  mentions, testifies,
 }
 import ./reads { Draft, Reads, merged, was_drafted }
 
@@ -122,82 +124,6 @@ pub type Node {
 // Says whether a retry has already found this replica unanswered, so that the next will send it.
 pub spec fn Node.is_chasing(self, replica: Replica) -> Bool { @chases.has(replica) }
 
-// Says that each of a history's records is in all of its answers, has receipts from a majority, or
-// is still being waited for.
-pub spec fn is_backed(
-  history: History,
-  unconfirmed: Set<Record>,
-  receipts: Set<Replica>,
-  layout: Layout,
-) -> Bool {
-  opaque
-  is_fixed(history, layout) and every record in history.records {
-    unconfirmed.has(record)
-      or has_majority(receipts, layout, record)
-      or every _, answer in history.answers { answer.has(record) }
-  }
-}
-
-pub spec fn has_majority(receipts: Set<Replica>, layout: Layout, record: Record) -> Bool {
-  2 * layout.owners(record.object).count(owner => receipts.has(Replica { record, owner }))
-    > layout.owner_count
-}
-
-proof fn stays_backed(
-  history: History,
-  unconfirmed: Set<Record>,
-  was: Set<Replica>,
-  now: Set<Replica>,
-  layout: Layout,
-) {
-  require every replica in was { now.has(replica) }
-  claim if is_backed(history, unconfirmed, was, layout) {
-    is_backed(history, unconfirmed, now, layout)
-  }
-
-  prove every record in history.records {
-    if has_majority(was, layout, record) { has_majority(now, layout, record) }
-  }
-}
-
-proof fn drops_confirmed(
-  drafts: Map<Read, Draft>,
-  history: History,
-  unconfirmed: Set<Record>,
-  confirmed: Record,
-  receipts: Set<Replica>,
-  layout: Layout,
-) {
-  require was_drafted(drafts, history, unconfirmed, confirmed),
-    has_majority(receipts, layout, confirmed)
-  require every _, draft in drafts {
-    is_backed(draft.history, draft.unconfirmed, receipts, layout)
-  }
-
-  claim is_backed(history, unconfirmed, receipts, layout)
-
-  draft = drafts[history.read]
-  prove is_backed(history, draft.unconfirmed, receipts, layout)
-}
-
-// Says that this message, or an earlier one, has told the node so.
-pub spec fn Node.is_told(self, envelope: Envelope, testimony: Testimony) -> Bool {
-  @reads.believes(testimony) or testifies(envelope, testimony)
-}
-
-pub spec fn Node.is_told_of(self, envelope: Envelope, record: Record) -> Bool {
-  any testimony: Testimony {
-    testimony.is_stored and testimony.replica.record == record and @is_told(envelope, testimony)
-  }
-}
-
-// Says that the records of these histories have been added to the listed ones, and no others have.
-pub spec fn lists_just(was: Set<Record>, now: Set<Record>, histories: [History]) -> Bool {
-  every record: Record {
-    now.has(record) == (was.has(record) or any history in histories { history.records.has(record) })
-  }
-}
-
 pub spec fn keeps_everything(was: Disk, now: Disk) -> Bool {
   (every record in was.records { now.records.has(record) })
     and (every record in was.accepted { now.accepted.has(record) })
@@ -255,11 +181,6 @@ fn await_all(edit awaited: Set<Replica>, record: Record, owners: [NodeId]) {
   }
 
   for owner in owners { awaited.add(Replica { record, owner }) }
-}
-
-pub fn Node.start_read(edit self, read: Read) -> List<Envelope> {
-  @reads.start(read)
-  @layout.owners(read.object).map(owner => @envelope(owner, :ask(read)))
 }
 
 // Is called at a fixed interval, and sends again whatever hasn't been acknowledged.
@@ -336,15 +257,6 @@ fn Node.add_handovers(self, edit outgoing: List<Envelope>) {
   for replica, _ in @disk.hints {
     outgoing.push(@envelope(replica.owner, :store(replica.record)))
   }
-}
-
-fn Node.add_questions(self, edit outgoing: List<Envelope>) {
-  claim every sent in old outgoing { outgoing.has(sent) }
-  claim every sent in outgoing {
-    (old outgoing).has(sent) or (sent.message is :ask(read) and @reads.polls.has(read))
-  }
-
-  for (read, owner) in @reads.unanswered(@layout) { outgoing.push(@envelope(owner, :ask(read))) }
 }
 
 // Stays with a fallback that answers, and moves on from one that doesn't. Asking again is how a
@@ -532,12 +444,6 @@ fn Node.store(edit self, record: Record, sender: NodeId) -> Reaction {
   Reaction { reply: @envelope(sender, :stored(record)), stored: if is_new { record } else { none } }
 }
 
-fn Node.answer(edit self, read: Read, reader: NodeId) -> Reaction {
-  if not @layout.owners(read.object).has(@id) { return Reaction {} }
-  records = @catalog.find(@disk.records, read.object)
-  Reaction { reply: @envelope(reader, :answer(read, records)) }
-}
-
 // Refuses a hint that names a node that isn't an owner, since nobody would ever acknowledge it.
 fn Node.hold(edit self, replica: Replica, coordinator: NodeId) -> Reaction {
   owners = @layout.owners(replica.record.object)
@@ -569,146 +475,6 @@ fn Node.note_receipt(edit self, replica: Replica) -> Record? {
   }
 
   if was == :provisional and @status(replica.record) == :confirmed { replica.record } else { none }
-}
-
-// A record that's in all of a majority's answers is known to be on a majority of the disks. Any
-// other may not be, and if it were listed as it is, a later history could leave it out.
-fn Node.note_answer(edit self, read: Read, owner: NodeId, records: [Record]) -> Reaction {
-  spec envelope = Envelope { from: owner, to: (old @id), message: :answer(read, records) }
-  claim identical(result, Reaction {
-    repairs: result.repairs,
-    stores: result.stores,
-    finished: result.finished,
-  })
-
-  claim identical(@disk.records, old @disk.records)
-    and identical(@disk.receipts, old @disk.receipts)
-  claim takes_on(old @disk, @disk, result.repairs)
-  claim every sent in result.stores {
-    sent.message is :store(record) and @disk.accepted.has(record)
-  }
-
-  claim every record in result.repairs { (old self).is_told_of(envelope, record) }
-  claim every history in result.finished { is_backed(history, Set(), @disk.receipts, @layout) }
-
-  claim every testimony: Testimony {
-    if @reads.believes(testimony)
-        or any history in result.finished { rests_on(history, testimony) } {
-      (old self).is_told(envelope, testimony)
-    }
-  }
-
-  claim lists_just(old @disk.listed, @disk.listed, result.finished)
-  claim every other, _ in @reads.polls { (old @reads.polls).has(other) }
-
-  answers = @reads.note_answer(read, owner, records, @layout) else return Reaction {}
-  history = History { read, records: merged(answers), answers }
-  repairs = history.records.filter(record => {
-    answers.any((_, answer) => not answer.has(record)) and @status(record) == :provisional
-  })
-
-  prove every record in history.records {
-    repairs.has(record)
-      or has_majority(@disk.receipts, @layout, record)
-      or every _, answer in answers { answer.has(record) }
-  }
-
-  if repairs.is_empty() {
-    @disk.listed.extend(history.records)
-    return Reaction { finished: [history] }
-  }
-
-  prove every record in repairs { (old self).is_told_of(envelope, record) } by {
-    prove every sender, answer in answers {
-      if answer.has(record) {
-        (old self).is_told(envelope, Testimony {
-          read,
-          replica: Replica { record, owner: sender },
-          is_stored: true,
-        })
-      }
-    }
-  }
-
-  @reads.await_repairs(history, repairs)
-  Reaction { repairs, stores: @accept_all(repairs) }
-}
-
-fn Node.accept_all(edit self, records: [Record]) -> List<Envelope> {
-  claim takes_on(old @disk, @disk, records)
-  claim identical(@disk, Disk { ..old @disk, accepted: @disk.accepted, awaited: @disk.awaited })
-  claim identical(@reads, old @reads)
-  claim every sent in result {
-    sent.message is :store(record) and @disk.accepted.has(record)
-  }
-
-  var stores = List<Envelope>()
-  for at, record in records {
-    invariant takes_on(old @disk, @disk, records[..at])
-
-    stores.append(@accept(record))
-  }
-
-  stores
-}
-
-// Says that a node has become the coordinator of these records, and awaits others as it did.
-spec fn takes_on(was: Disk, now: Disk, records: [Record]) -> Bool {
-  (every record: Record {
-    now.accepted.has(record) == (was.accepted.has(record) or records.has(record))
-  })
-    and every replica: Replica {
-      if was.accepted.has(replica.record) or not records.has(replica.record) {
-        now.awaited.has(replica) == was.awaited.has(replica)
-      }
-    }
-}
-
-fn Node.finish_reads(edit self, confirmed: Record?) -> List<History> {
-  proved require if confirmed is some(record) { @status(record) == :confirmed }
-  claim identical(@disk, Disk { ..old @disk, listed: @disk.listed })
-  claim identical(@reads.polls, old @reads.polls)
-  claim lists_just(old @disk.listed, @disk.listed, result)
-  claim every history in result { is_backed(history, Set(), @disk.receipts, @layout) }
-
-  claim every history in result {
-    every testimony: Testimony {
-      if rests_on(history, testimony) { (old @reads).believes(testimony) }
-    }
-  }
-
-  record = confirmed else return []
-  finished = @reads.note_confirmed(record)
-  prove has_majority(@disk.receipts, @layout, record)
-  prove every history in finished { is_backed(history, Set(), @disk.receipts, @layout) } by {
-    drops_confirmed(old @reads.drafts, history, Set(), record, @disk.receipts, @layout)
-  }
-
-  prove every _, draft in @reads.drafts {
-    is_backed(draft.history, draft.unconfirmed, @disk.receipts, @layout)
-  } by {
-    drops_confirmed(
-      old @reads.drafts,
-      draft.history,
-      draft.unconfirmed,
-      record,
-      @disk.receipts,
-      @layout,
-    )
-  }
-
-  list_all(edit @disk.listed, finished)
-  finished
-}
-
-fn list_all(edit listed: Set<Record>, histories: [History]) {
-  claim lists_just(old listed, listed, histories)
-
-  for at, history in histories {
-    invariant lists_just(old listed, listed, histories[..at])
-
-    listed.extend(history.records)
-  }
 }
 
 fn Node.envelope(self, to: NodeId, take message: Message) -> Envelope {
