@@ -276,7 +276,7 @@ pub fn Cluster.step(edit self, deadline: Int) -> Event? {
   }
 
   claim if result is some(:delivered(_, reaction)) {
-    every history in reaction.finished { @is_right(history) }
+    every history in reaction.finished { @is_right(history) and @has_listed(history) }
   }
 
   // Nothing reaches a node that's down, or crosses a link that's cut.
@@ -342,7 +342,7 @@ fn Cluster.deliver(edit self) -> Event {
   }
 
   claim if result is :delivered(_, reaction) {
-    every history in reaction.finished { @is_right(history) }
+    every history in reaction.finished { @is_right(history) and @has_listed(history) }
   }
 
   envelope = @network.arrive(@down) else return :lost
@@ -367,7 +367,7 @@ fn Cluster.react(edit self, envelope: Envelope) -> Reaction {
   claim if result.reply is some(reply) { @is_sound(reply) }
   claim every sent in result.stores { @is_sound(sent) }
   claim if result.confirmed is some(record) { @majority_has_stored(record) }
-  claim every history in result.finished { @is_right(history) }
+  claim every history in result.finished { @is_right(history) and @has_listed(history) }
 
   claim @has_taken(old self, envelope, result.reply)
 
@@ -427,6 +427,10 @@ fn Cluster.react(edit self, envelope: Envelope) -> Reaction {
 
   prove every sent in reaction.stores {
     sent.message is :store(record) and was_written(@nodes, record)
+  }
+
+  prove every history in reaction.finished {
+    every record in history.records { @nodes[envelope.to].disk.listed.has(record) }
   }
 
   prove if reaction.confirmed is some(record) { @status(envelope.to, record) == :confirmed }

@@ -23,6 +23,12 @@ spec fn is_right(nodes: [Node], starts: [List<Node>], layout: Layout, history: H
     }
 }
 
+pub spec fn Cluster.has_listed(self, history: History) -> Bool {
+  any node in @nodes {
+    every record in history.records { node.disk.listed.has(record) }
+  }
+}
+
 // Says that a majority of its owners had stored the record when this read started.
 spec fn predates(starts: [List<Node>], layout: Layout, record: Record, number: Int) -> Bool {
   1 <= number <= starts.size and is_on_majority(starts[number - 1], layout, record)

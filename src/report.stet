@@ -2,6 +2,7 @@
 // too.
 import unicode
 import ./cluster { Cluster, forgets_nothing, was_written }
+import ./history { History }
 import ./message { Record, Replica }
 import ./node { Status, confirmed_stays_confirmed }
 
@@ -98,10 +99,24 @@ pub fn disk_table(cluster: Cluster) -> Text {
   unicode.format_table(rows, [])
 }
 
-pub fn history_table(records: [Record]) -> Text {
+pub fn history_table(history: History) -> Text {
   var rows: List<List<Text>> = [["reference", "treatment"]]
-  for record in records { rows.push([record.reference, record.treatment]) }
+  for record in history.records { rows.push([record.reference, record.treatment]) }
   unicode.format_table(rows, [])
+}
+
+// A history that's right names no reference twice, and the status table agrees with it.
+pub proof fn agrees_with_history(cluster: Cluster, history: History) {
+  require cluster.has_no_clash(), cluster.is_right(history), cluster.has_listed(history)
+  claim every record in history.records {
+    was_written(cluster.nodes, record) and best_status(cluster, record) == :confirmed
+  }
+
+  claim every i in 0..history.records.size {
+    every j in 0..i { history.records[i].reference != history.records[j].reference }
+  }
+
+  prove every record in history.records { was_written(cluster.nodes, record) }
 }
 
 // A record is confirmed once any of its coordinators has said so, or a history has listed it.

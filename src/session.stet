@@ -180,6 +180,8 @@ fn Session.advance(edit self, deadline: Int) -> Bool {
 }
 
 fn Session.narrate(self, envelope: Envelope, reaction: Reaction) {
+  proved require every history in reaction.finished { @can_tell(history) }
+
   id = envelope.to
   if reaction.stored is some(record) { @say("owner {id} stores {record.reference}") }
   if reaction.holding is some(replica) {
@@ -202,10 +204,17 @@ fn Session.narrate(self, envelope: Envelope, reaction: Reaction) {
   for history in reaction.finished { @tell_history(id, history) }
 }
 
+// Says that a history is right, and that the status table now calls all of it confirmed.
+spec fn Session.can_tell(self, history: History) -> Bool {
+  @cluster.is_right(history) and @cluster.has_listed(history)
+}
+
 fn Session.tell_history(self, reader: NodeId, history: History) {
+  proved require @can_tell(history)
+
   count = history.records.size.with_noun("treatment", "treatments")
   @say("node {reader} finishes {name_of(history.read)} ({count})")
-  if not history.records.is_empty() { print_table(report.history_table(history.records)) }
+  if not history.records.is_empty() { print_table(report.history_table(history)) }
 }
 
 fn Session.name_open_reads(self) {
