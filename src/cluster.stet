@@ -206,6 +206,11 @@ pub fn Cluster.write(edit self, coordinator: NodeId, record: Record) {
 pub fn Cluster.start_read(edit self, reader: NodeId, object: Str) {
   claim fails == (old @down).has(reader)
   claim @read_count == old @read_count + 1
+  claim if succeeds {
+    @nodes[reader].reads.is_open(Read { number: @read_count, object })
+  }
+
+  // Its history will have to list whatever a majority has stored by now.
   claim every record: Record {
     predates(@starts, @layout, record, @read_count) == (old self).majority_has_stored(record)
   }
@@ -245,7 +250,7 @@ pub fn Cluster.apply(edit self, upset: Upset) {
 
   // A crash loses the node's memory, and no upset touches a disk.
   claim if upset is :crash(id) {
-    every replica: Replica { not @nodes[id].is_chasing(replica) }
+    @nodes[id].reads.is_empty() and every replica: Replica { not @nodes[id].is_chasing(replica) }
   }
 
   claim every id, was in old @nodes { identical(@nodes[id].disk, was.disk) }
@@ -317,7 +322,7 @@ pub fn Cluster.step(edit self, deadline: Int) -> Event? {
 pub fn Cluster.is_settled(self) -> Bool {
   claim if result {
     every node in @nodes {
-      node.disk.hints.is_empty() and every record in node.disk.accepted {
+      node.disk.hints.is_empty() and node.reads.is_empty() and every record in node.disk.accepted {
         node.status(record) == :confirmed and every owner in @layout.owners(record.object) {
           is_stored(@nodes, Replica { record, owner })
         }

@@ -13,7 +13,7 @@ import ./message {
   Envelope, Message, Read, Record, Replica, Testimony, delivery, is_owners_receipt, is_receipt,
   mentions, testifies,
 }
-import ./reads { Draft, Reads, merged, was_drafted }
+import ./reads { Draft, Reads, drops_no_read, merged, was_drafted }
 
 pub type Status = provisional | confirmed
 
@@ -114,6 +114,11 @@ pub type Node {
     }
   }
 
+  // Only a crash or a message ends a read.
+  claim every method except [crash, receive, note_answer, finish_reads] {
+    drops_no_read(old @reads, @reads, [])
+  }
+
   // Short of a crash, only its receipt stops the retries of a replica.
   claim every method except [crash] {
     every replica in @disk.awaited {
@@ -200,6 +205,15 @@ pub fn Node.retry(edit self) -> List<Envelope> {
     if envelope.message is :ask(read) { @reads.polls.has(read) }
   }
 
+  // A reader never gives up on an owner that hasn't answered.
+  claim every read: Read {
+    every owner: NodeId {
+      if @reads.waits_for(read, owner, @layout) {
+        result.has(Envelope { from: @id, to: owner, message: :ask(read) })
+      }
+    }
+  }
+
   // A fallback never gives up on an owner.
   claim every replica, _ in @disk.hints { result.has(delivery(@id, replica)) }
 
@@ -279,7 +293,7 @@ pub fn Node.has_work(self) -> Bool {
 
 // Loses all that's in memory. The disk alone says what's left to do after a restart.
 pub fn Node.crash(edit self) {
-  claim identical(@disk, old @disk)
+  claim identical(@disk, old @disk) and @reads.is_empty()
 
   @chases.clear()
   @reads = Reads.new()
@@ -360,6 +374,7 @@ pub fn Node.receive(edit self, envelope: Envelope) -> Reaction {
     }
   }
 
+  claim drops_no_read(old @reads, @reads, result.finished)
   claim lists_just(old @disk.listed, @disk.listed, result.finished)
   claim every read, _ in @reads.polls { (old @reads.polls).has(read) }
 

@@ -3,6 +3,8 @@
 part of node
 
 pub fn Node.start_read(edit self, read: Read) -> List<Envelope> {
+  claim @reads.is_open(read)
+
   @reads.start(read)
   @layout.owners(read.object).map(owner => @envelope(owner, :ask(read)))
 }
@@ -13,7 +15,15 @@ fn Node.add_questions(self, edit outgoing: List<Envelope>) {
     (old outgoing).has(sent) or (sent.message is :ask(read) and @reads.polls.has(read))
   }
 
-  for (read, owner) in @reads.unanswered(@layout) { outgoing.push(@envelope(owner, :ask(read))) }
+  claim every read: Read {
+    every owner: NodeId {
+      if @reads.waits_for(read, owner, @layout) {
+        outgoing.has(Envelope { from: @id, to: owner, message: :ask(read) })
+      }
+    }
+  }
+
+  outgoing.append(@reads.unanswered(@layout).map(((read, owner)) => @envelope(owner, :ask(read))))
 }
 
 fn Node.answer(edit self, read: Read, reader: NodeId) -> Reaction {
@@ -50,6 +60,7 @@ fn Node.note_answer(edit self, read: Read, owner: NodeId, records: [Record]) -> 
   }
 
   claim lists_just(old @disk.listed, @disk.listed, result.finished)
+  claim drops_no_read(old @reads, @reads, result.finished)
   claim every other, _ in @reads.polls { (old @reads.polls).has(other) }
 
   answers = @reads.note_answer(read, owner, records, @layout) else return Reaction {}
@@ -120,6 +131,7 @@ fn Node.finish_reads(edit self, confirmed: Record?) -> List<History> {
   claim identical(@disk, Disk { ..old @disk, listed: @disk.listed })
   claim identical(@reads.polls, old @reads.polls)
   claim lists_just(old @disk.listed, @disk.listed, result)
+    and drops_no_read(old @reads, @reads, result)
   claim every history in result { is_backed(history, Set(), @disk.receipts, @layout) }
 
   claim every history in result {

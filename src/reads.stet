@@ -20,6 +20,23 @@ pub spec fn Reads.believes(self, testimony: Testimony) -> Bool {
     or (@drafts.get(testimony.read) is some(draft) and rests_on(draft.history, testimony))
 }
 
+pub spec fn Reads.is_open(self, read: Read) -> Bool { @polls.has(read) or @drafts.has(read) }
+
+pub spec fn Reads.waits_for(self, read: Read, owner: NodeId, layout: Layout) -> Bool {
+  @polls.get(read) is some(answers)
+    and layout.owners(read.object).has(owner)
+    and not answers.has(owner)
+}
+
+// Says that each read that was open still is, unless it's among those that have finished.
+pub spec fn drops_no_read(was: Reads, now: Reads, finished: [History]) -> Bool {
+  every read: Read {
+    if was.is_open(read) {
+      now.is_open(read) or any history in finished { history.read == read }
+    }
+  }
+}
+
 pub fn Reads.new() -> Reads { Reads {} }
 
 pub fn Reads.is_empty(self) -> Bool { @polls.is_empty() and @drafts.is_empty() }
@@ -33,14 +50,27 @@ pub fn Reads.start(edit self, read: Read) { @polls[read] = Map() }
 // Lists the owners that each poll is still waiting for.
 pub fn Reads.unanswered(self, layout: Layout) -> List<(Read, NodeId)> {
   claim every (read, _) in result { @polls.has(read) }
-
-  var questions = List<(Read, NodeId)>()
-  for read in by_number(@polls.keys()) {
-    for owner in layout.owners(read.object) {
-      if not @polls[read].has(owner) { questions.push((read, owner)) }
+  claim every read: Read {
+    every owner: NodeId {
+      if @waits_for(read, owner, layout) { result.has((read, owner)) }
     }
   }
 
+  var questions = List<(Read, NodeId)>()
+  reads = by_number(@polls.keys())
+  for at, read in reads {
+    invariant every (asked, _) in questions { @polls.has(asked) }
+    invariant every done in reads[..at] {
+      every owner: NodeId {
+        if @waits_for(done, owner, layout) { questions.has((done, owner)) }
+      }
+    }
+
+    silent = layout.owners(read.object).filter(owner => not @polls[read].has(owner))
+    questions.append(silent.map(owner => (read, owner)))
+  }
+
+  prove every read, _ in @polls { reads.has(read) }
   questions
 }
 
@@ -54,7 +84,9 @@ pub fn Reads.note_answer(
 ) -> Answers? {
   claim if result is some(answers) { is_majority(answers, read, layout) }
   claim identical(@drafts, old @drafts)
-  claim every other, _ in @polls { (old @polls).has(other) }
+  claim every other: Read {
+    @polls.has(other) == ((old @polls).has(other) and (other != read or result is none))
+  }
 
   // Nothing is believed that some answer didn't say.
   claim every testimony: Testimony {
@@ -103,6 +135,10 @@ pub fn Reads.await_repairs(edit self, take history: History, repairs: [Record]) 
 // Ends the reads that were waiting for just this record, and returns their histories.
 pub fn Reads.note_confirmed(edit self, record: Record) -> List<History> {
   claim identical(@polls, old @polls)
+  claim every read, _ in old @drafts {
+    @drafts.has(read) or any history in result { history.read == read }
+  }
+
   claim every history in result { was_drafted(old @drafts, history, Set(), record) }
   claim every _, draft in @drafts {
     was_drafted(old @drafts, draft.history, draft.unconfirmed, record)
@@ -112,6 +148,10 @@ pub fn Reads.note_confirmed(edit self, record: Record) -> List<History> {
   var finished = List<History>()
   for read in by_number(waiting.keys()) {
     invariant every history in finished { was_drafted(old @drafts, history, Set(), record) }
+    invariant every key, _ in old @drafts {
+      @drafts.has(key) or any history in finished { history.read == key }
+    }
+
     invariant every key, draft in @drafts {
       key == draft.history.read
         and was_drafted(old @drafts, draft.history, draft.unconfirmed, record)
