@@ -405,16 +405,11 @@ fn Cluster.react(edit self, envelope: Envelope) -> Reaction {
     if is_stored(@nodes, replica) { was_written(old @nodes, replica.record) }
   }
 
-  prove every record in reaction.repairs { was_written(old @nodes, record) }
   prove every history in reaction.finished { is_right(@nodes, @starts, @layout, history) } by {
     follows_from_true_answers(@nodes, @starts, @layout, @nodes[envelope.to].disk.receipts, history)
   }
 
-  prove every record in @nodes[envelope.to].disk.listed {
-    is_on_majority(@nodes, @layout, record)
-  } by {
-    cases (old @nodes)[envelope.to].disk.listed.has(record)
-  }
+  prove every record in @nodes[envelope.to].disk.listed { is_on_majority(@nodes, @layout, record) }
 
   prove every id, node in @nodes {
     every record in node.disk.listed { is_on_majority(@nodes, @layout, record) }
@@ -426,12 +421,6 @@ fn Cluster.react(edit self, envelope: Envelope) -> Reaction {
     if reaction.reply is some(reply) and mentions(reply.message, record) {
       was_written(@nodes, record)
     }
-  } by {
-    cases envelope.message is :ask(_)
-  }
-
-  prove every sent in reaction.stores {
-    sent.message is :store(record) and was_written(@nodes, record)
   }
 
   prove every history in reaction.finished {

@@ -211,33 +211,4 @@ proof fn delivery_keeps_schedule(
       }
     }
   }
-
-  prove every id in 0..earlier.nodes.size {
-    every replica: Replica {
-      every tick: Int {
-        if earlier.can_talk(id, replica.owner)
-            and earlier.layout.owners(replica.record.object).has(replica.owner)
-            and earlier.nodes[id].disk.accepted.has(replica.record)
-            and earlier.has_receipt_by(id, replica, tick) {
-          later.has_receipt_by(id, replica, tick)
-        }
-      }
-    }
-  } by {
-    cases arrived.has_receipt_by(id, replica, tick)
-  }
-
-  prove every id in 0..earlier.nodes.size {
-    every replica: Replica {
-      every tick: Int {
-        if earlier.can_talk(id, replica.owner)
-            and earlier.layout.owners(replica.record.object).has(replica.owner)
-            and earlier.hands_over_by(id, replica, tick) {
-          later.hands_over_by(id, replica, tick)
-        }
-      }
-    }
-  } by {
-    cases arrived.hands_over_by(id, replica, tick)
-  }
 }

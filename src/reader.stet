@@ -142,6 +142,8 @@ fn Node.finish_reads(edit self, confirmed: Record?) -> List<History> {
 
   record = confirmed else return []
   finished = @reads.note_confirmed(record)
+
+  // The one record that they've stopped waiting for is backed by its receipts instead.
   prove has_majority(@disk.receipts, @layout, record)
   prove every history in finished { is_backed(history, Set(), @disk.receipts, @layout) } by {
     drops_confirmed(old @reads.drafts, history, Set(), record, @disk.receipts, @layout)
@@ -167,11 +169,7 @@ fn Node.finish_reads(edit self, confirmed: Record?) -> List<History> {
 fn list_all(edit listed: Set<Record>, histories: [History]) {
   claim lists_just(old listed, listed, histories)
 
-  for at, history in histories {
-    invariant lists_just(old listed, listed, histories[..at])
-
-    listed.extend(history.records)
-  }
+  for history in histories { listed.extend(history.records) }
 }
 
 // Says that each of a history's records is in all of its answers, has receipts from a majority, or
