@@ -1,7 +1,7 @@
 # handoff
 A simulated cluster that keeps museum conservation records. While an owner of a record is
 unreachable, a fallback node holds its copy and delivers it later. The record is reported as
-provisional until a majority of its owners have stored it.
+provisional until a majority of its owners have stored it. Any node can read an object's treatment history.
 
 ## Running it
     stet build                               # writes tmp/main
@@ -20,11 +20,12 @@ A script has one step on each line, and a line that starts with `#` is a comment
 | Step | What happens |
 |-|-|
 | `write NODE REFERENCE OBJECT TREATMENT...` | A conservator hands a record to a node |
-| `crash NODE`, `restart NODE` | The node loses its memory and keeps its disk, or comes back |
+| `read NODE OBJECT` | A conservator asks a node for the object's history, which is printed when the read finishes |
+| `crash NODE`, `restart NODE` | The node loses its memory and its open reads, and keeps its disk, or comes back |
 | `cut A B`, `mend A B` | The link between two nodes fails, or works again |
 | `weather LOSS REPEAT DELAY` | LOSS% of messages are lost, REPEAT% of the rest come twice, and each takes 1 to DELAY ticks. It starts as `0 0 1` |
 | `wait TICKS` | Time passes |
-| `recover` | Every fault ends, and time passes until nothing is left to deliver |
+| `recover` | Every fault ends, and time passes until nothing is left to deliver and no read is open |
 | `status`, `disks` | Prints a table of the records, or of the nodes |
 
 ## How it works
@@ -35,8 +36,13 @@ owner has been silent for a whole interval, the coordinator also asks a fallback
 and moves to the next fallback if that one is silent too. The fallback sends the copy until the owner
 acknowledges it, and then passes the receipt on.
 
-The nodes' rules are in src/node.stet, the network is in src/network.stet, and src/cluster.stet joins them.
-src/progress.stet has the proof that the work gets done in time.
+A read asks the object's owners for their records, and its history is every record in the first majority
+of answers. If one of those answers lacks a record, the node *repairs* it: it becomes a coordinator, and
+holds the history back until it has confirmed that record. So no later history can leave it out.
+
+The nodes' rules are in src/node.stet and src/reader.stet, the network is in src/network.stet, and
+src/cluster.stet joins them. src/progress.stet has the proof that the work gets done in time, and
+src/quorum.stet the proof that a history is right.
 
 ## What's proved
 These hold for any size of cluster, and any order of losses, delays, repeats, cuts and crashes. The
@@ -53,8 +59,8 @@ numbers are those of the rules in NOTES.md.
   No script that's accepted, and no storm, uses one reference for two records, so no two stored records
   share one unless they're the same. The `status` table has exactly one row for each record.
 - **Nothing is taken back (5).** No stored record is ever lost, and no coordinator takes a confirmation
-  back. A row of the `status` table says confirmed exactly when one of its coordinators does, so no
-  later table takes that back either.
+  back. A row of the `status` table says confirmed exactly when one of its coordinators does or a
+  finished read has listed it, so no later table takes that back either.
 - **The work gets done (6).** From its second retry after it took the record or last crashed, a
   coordinator sends an unanswered copy to its owner every time, and also asks a fallback to hold it, if
   the record has one other than itself.
@@ -62,8 +68,15 @@ numbers are those of the rules in NOTES.md.
     is up and linked to an owner that's up. After `wait 43` or longer, that owner has every copy that the
     node owed it when the wait began, and a coordinator has its receipts. Other nodes may still be down.
   - If there are no faults left at all, then after that wait every record is on all of its owners, and
-    is confirmed by each node that took it.
-  - If `recover` finishes, the same is true, and no hints are left.
+    is confirmed by each node that had taken it when the wait began. A repair that starts later may not be.
+  - If `recover` finishes, that's true of the repairs too, and no hints are left.
+- **Histories (7, 8).** A finished history lists every record of the object that a majority of its owners
+  had stored when the read started, and so all that had been confirmed or listed by then. It lists only
+  records of that object that a majority has stored, and no reference twice. From then on, the `status`
+  table calls them all confirmed.
+- **Open reads (part of 9).** An owner answers each question with just the records of that object that it
+  has stored. Until a majority has answered, each retry asks every owner that hasn't. A read ends only by
+  finishing, or in a crash, which ends all of that node's. If `recover` finishes, no read is open.
 - **Faults.** A crash, a restart, a cut, a mend or a change of weather changes just the fault that it
   names, and touches no disk. A crash wipes the node's memory. Nothing is delivered to a node that's down,
   or over a link that's cut.
@@ -75,6 +88,10 @@ the nodes' answers and the table's cells, before anything is printed.
 ## What's only tested
 - That `wait` and `recover` finish. Generated faults test that the cluster settles within 200 ticks of
   their end, when delays are at most 90, with every disk audited after every event.
+- That every open read finishes once the outages end (9). The same generated faults test that it takes at
+  most 42 ticks, and that a read finishes as soon as its repairs are confirmed.
+- That a read repairs no more than it has to, that only an owner's first answer counts, and the order of
+  a history, of the questions, and of reads that end together.
 - The whole of a handoff, while a coordinator can't reach an owner: that its request is put on the
   network, that it moves on from a silent fallback, and that the receipt gets back to it. Generated
   crashes and cuts test this on 6 nodes.
@@ -82,12 +99,12 @@ the nodes' answers and the table's cells, before anything is printed.
 - That the network loses, delays and repeats as much as it's told to, and that a node that's down
   sends nothing.
 - That a script is refused if two of its references differ only in unseen characters, or in how an
-  accent was typed.
+  accent was typed, or if an object that's read and one that's written do.
 - That a good script is accepted, and is read and played as written, and that a storm writes as many
   records as it's asked to.
-- The printed story, the table of disks, and the `status` table's layout and its columns of nodes.
-  test/run.sh audits the story and the tables of a storm of 50,000 records.
+- The printed story, the tables of disks and of a history, and the `status` table's layout and its columns of nodes.
+  test/run.sh audits the story and the tables of a storm of 50,000 records, and makes 50,000 reads at once.
 
 On 5 nodes, a storm of a million records takes about 30 seconds and 2 GB. Large clusters are much
 slower: on 100 nodes, 8,000 records take about 20 seconds. A wait takes time in proportion to its ticks,
-unless nothing is left to deliver.
+unless nothing is left to deliver and no read is open.
