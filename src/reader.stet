@@ -93,6 +93,15 @@ fn Node.note_answer(edit self, read: Read, owner: NodeId, records: [Record]) -> 
   }
 
   @reads.await_repairs(history, repairs)
+
+  // The new draft waits for all that isn't backed yet.
+  prove every record in repairs { @reads.drafts[read].unconfirmed.has(record) }
+  prove is_backed(
+    @reads.drafts[read].history,
+    @reads.drafts[read].unconfirmed,
+    @disk.receipts,
+    @layout,
+  )
   Reaction { repairs, stores: @accept_all(repairs) }
 }
 
