@@ -1,9 +1,9 @@
 # Notes
 
 ## Open questions about the spec
-- **Has a node "itself confirmed" a record that it has only listed in a history?** Here it hasn't: that
-  takes receipts of its own. So a later read there repairs the record if an answer lacks it, and a `write`
-  of it there is provisional at first, though `status` calls it confirmed.
+- **Should a read wait for an own treatment that no answer has?** Here it does. Listing it at once would
+  break rule 8, and then rule 7, so the read repairs it like any other record that an answer lacks: it
+  prints a `repairs` line, and finishes once the node has confirmed it.
 
 ## Rules that must always hold
 1. I'm told that my record is confirmed only once a majority of its distinct owners has stored it.
@@ -17,6 +17,8 @@
    any history, before the read started.
 8. A history lists only treatments of that object that a majority of its distinct owners has stored.
 9. Once the outages end, every open read finishes.
+10. A history lists, once each, every treatment of the object that its node had taken before the read
+    started.
 
 ## Other rules
 - Two writes are the same treatment if the reference, the object and the words all match, whichever
@@ -52,12 +54,20 @@
 
 ### Reads
 - Every `read` step takes the next number, from 1, even if its node is down and it isn't started.
+- A read's *own* treatments are those of its object that its node coordinates when the read starts, from a
+  `write` or a repair, even if it has crashed since. A copy that it only holds as a fallback isn't one,
+  nor is a record that it takes later.
+- Right after its starting line, a read prints `node 4 includes its own T1 in read 1` for each own treatment
+  that the node hasn't itself confirmed yet, in the history's order. A read that isn't started prints none.
+- A node has *itself confirmed* a record only by receipts of its own, and not by listing it in a history.
+  So a later read there may repair it, and a `write` of it there is provisional at first.
 - A node asks each owner, itself included, in the order of `place`. Fallbacks take no part. At every retry,
   even the first, it asks again those that haven't answered: after its other messages, and by read number.
 - Only an owner's first answer to that very read counts. The first majority fixes the history, which is
-  every record in their answers.
-- A record needs repair if one of those answers lacks it and the node hasn't itself confirmed it. The node
-  becomes its coordinator, as on a `write`, but prints no provisional line.
+  every record in their answers, together with the read's own treatments.
+- A record of the history, own or not, needs repair if one of those answers lacks it and the node hasn't
+  itself confirmed it. The node becomes its coordinator, if it isn't already, as on a `write`, but prints
+  no provisional line.
 - A read finishes as soon as the node has confirmed all of those. Reads that finish together go by number.
 - A history goes by reference, character by character, a prefix first. Runs of the digits 0 to 9, of any
   length, compare as numbers. Ties, such as T02 and T2, go as in `status`.
