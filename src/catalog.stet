@@ -1,4 +1,4 @@
-// Finds an object's records among an owner's, without searching them all for each question. It
+// Finds an object's records in a set that only grows, without searching them all for each read. It
 // only catches up when it's asked, so a run with no reads pays nothing for it.
 import ./message { Record }
 

@@ -98,8 +98,17 @@ type Auditor {
   open: Map<Read, Watched> = Map(),
 }
 
-// An open read, with the records that its history has to list, and those that it's repairing.
-type Watched { reader: NodeId, owed: Set<Record>, repairs: List<Record> = [] }
+type Watched {
+  reader: NodeId,
+  owed: Set<Record>,  // known to be confirmed, so its history has to list them
+  own: Set<Record>,
+  answers: Map<NodeId, List<Record>> = Map(),  // the first from each of the first majority
+  repairs: List<Record> = [],
+}
+
+fn Watched.history(self) -> Set<Record> {
+  @own.union(Set.of(@answers.values().flat_map(answer => answer)))
+}
 
 fn Auditor.step(edit self, deadline: Int) -> Bool {
   event = @cluster.step(deadline) else return false
@@ -118,7 +127,8 @@ fn Auditor.step(edit self, deadline: Int) -> Bool {
       @hints.swap_remove((envelope.to, Replica { record, owner: envelope.from }))
     }
 
-    if envelope.message is :answer(read, _) {
+    if envelope.message is :answer(read, records) {
+      expect Set.of(reaction.repairs) == @note_answer(read, envelope.from, records)
       for record in reaction.repairs {
         expect not @confirmed.has((envelope.to, record))
         @written.add((envelope.to, record))
@@ -134,11 +144,24 @@ fn Auditor.step(edit self, deadline: Int) -> Bool {
   true
 }
 
+// Returns the records that this answer shows to need repair.
+fn Auditor.note_answer(edit self, read: Read, owner: NodeId, records: [Record]) -> Set<Record> {
+  majority = @cluster.layout.owner_count / 2 + 1
+  edit watched = @open.get(read) else return Set()
+  if watched.answers.size == majority or watched.answers.has(owner) { return Set() }
+  watched.answers[owner] = records
+  if watched.answers.size < majority { return Set() }
+  watched.history().filter(record => {
+    watched.answers.any((_, answer) => not answer.has(record))
+      and not @confirmed.has((watched.reader, record))
+  })
+}
+
 fn Auditor.check_history(edit self, reader: NodeId, history: History) {
   watched = @open.swap_remove(history.read) else panic("a read finished that wasn't open")
   records = Set.of(history.records)
   expect watched.reader == reader and records.size == history.records.size
-  expect records.has_all(watched.owed)
+  expect records.has_all(watched.owed) and records == watched.history()
   for record in watched.repairs {
     expect records.has(record) and @confirmed.has((reader, record))
   }
@@ -218,7 +241,13 @@ fn Auditor.act(edit self, action: Action) {
       @cluster.start_read(reader % size, object) catch NodeIsDown {} { return }
       known = @listed.union(Set.of(@confirmed.map(((_, record)) => record)))
       owed = known.filter(record => record.object == object)
-      @open[Read { number: @cluster.read_count, object }] = Watched { reader: reader % size, owed }
+      taken = @written.filter(((id, record)) => id == reader % size and record.object == object)
+      own = Set.of(taken.map(((_, record)) => record))
+      @open[Read { number: @cluster.read_count, object }] = Watched {
+        reader: reader % size,
+        owed,
+        own,
+      }
     }
     :crash(id) => {
       @cluster.apply(:crash(id % size))
@@ -282,6 +311,29 @@ test "every node reads at once, again and again, what a crashed coordinator left
     while auditor.step(15 * round) {}
     auditor.act(:crash((seed + round) % 4))
     auditor.act(:restart((seed + round) % 4))
+  }
+
+  auditor.end_faults_and_check()
+}
+
+test "every node writes and then reads at once, again and again, in bad weather" {
+  seed = each(0..15)
+  layout = Layout { node_count: 5, owner_count: 3 + seed % 3 }
+  var auditor = Auditor { cluster: Cluster.new(layout, seed) }
+  auditor.act(:weather(40, 20, 8))
+  for round in 0..4 {
+    for id in 0..5 {
+      number = (id + round) % 6
+      auditor.act(:write(id, number))
+      if id == seed % 5 {
+        auditor.act(:crash(id))
+        auditor.act(:restart(id))
+      }
+
+      auditor.act(:read(id, number))
+    }
+
+    while auditor.step(12 * (round + 1)) {}
   }
 
   auditor.end_faults_and_check()

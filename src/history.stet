@@ -5,14 +5,15 @@ import ./message { Read, Record, Testimony }
 // What each owner that has answered a read had stored.
 pub type Answers = Map<NodeId, Set<Record>>
 
-pub data History { read: Read, records: List<Record>, answers: Answers }
+// Its records come from the answers, and from those that its node brought to the read as its own.
+pub data History { read: Read, records: List<Record>, answers: Answers, own: List<Record> = [] }
 
-// Says that a history is every record in the answers of a majority, once each.
+// Says that a history is every record in the answers of a majority, and its node's own, once each.
 pub spec fn is_fixed(history: History, layout: Layout) -> Bool {
   is_majority(history.answers, history.read, layout)
     and has_no_repeats(history.records)
     and every record: Record {
-      history.records.has(record) == is_in_any(history.answers, record)
+      history.records.has(record) == (is_in_any(history.answers, record) or history.own.has(record))
     }
 }
 

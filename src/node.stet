@@ -7,13 +7,13 @@
 part reader
 
 import ./catalog { Catalog }
-import ./history { History, is_fixed, rests_on }
+import ./history { History, in_order, is_fixed, rests_on }
 import ./layout { Layout, NodeId }
 import ./message {
   Envelope, Message, Read, Record, Replica, Testimony, delivery, is_owners_receipt, is_receipt,
   mentions, testifies,
 }
-import ./reads { Draft, Reads, drops_no_read, merged, was_drafted }
+import ./reads { Draft, Poll, Reads, drops_no_read, merged, was_drafted }
 
 pub type Status = provisional | confirmed
 
@@ -53,7 +53,10 @@ pub type Node {
   pub readonly id: NodeId,
   pub readonly layout: Layout,
   pub readonly disk: Disk,
-  catalog: Catalog = Catalog.new(),  // says only what the disk does, so it can outlast a crash
+
+  // These say only what the disk does, so they can outlast a crash.
+  stored_catalog: Catalog = Catalog.new(),
+  accepted_catalog: Catalog = Catalog.new(),
 
   // These are only in memory.
   pub readonly reads: Reads = Reads.new(),
@@ -62,7 +65,8 @@ pub type Node {
   // A copy that's kept for another node never gets among a node's own records.
   claim every record in @disk.records { @layout.owners(record.object).has(@id) }
 
-  claim @catalog.describes(@disk.records)
+  claim @stored_catalog.describes(@disk.records)
+  claim @accepted_catalog.describes(@disk.accepted)
 
   // A coordinator awaits every owner until it has that owner's receipt.
   claim every record in @disk.accepted {

@@ -240,7 +240,7 @@ test "a record's coordinator repairs it without sending it again, unless it has 
   _ = node.hear(0, :stored(cleaning))
   if each(true, false) {
     expect node.read_unevenly() == Reaction { repairs: [cleaning] }
-    expect node.hear(2, :stored(cleaning)).finished == [both]
+    expect node.hear(2, :stored(cleaning)).finished == [History { ..both, own: [cleaning] }]
   } else {
     _ = node.hear(2, :stored(cleaning))
     expect node.read_unevenly() == Reaction { finished: [both] }
@@ -262,4 +262,40 @@ test "a crash ends a node's reads, and their repairs go on" {
   _ = node.hear(0, :stored(cleaning))
   expect node.hear(1, :stored(cleaning)) == Reaction { confirmed: cleaning }
   expect node.disk.listed.is_empty()
+}
+
+// Has two owners answer the first read with nothing.
+fn Node.hear_empty_answers(edit self) -> Reaction {
+  _ = @hear(0, :answer(first_read, []))
+  @hear(1, :answer(first_read, []))
+}
+
+fn listed_by(reaction: Reaction) -> List<List<Record>> {
+  reaction.finished.map(history => history.records)
+}
+
+test "an own treatment that no answer has is listed, but only once it's confirmed" {
+  var node = coordinator()
+  if each(true, false) { node.crash() }
+  _ = node.start_read(first_read)
+  expect node.hear_empty_answers() == Reaction { repairs: [cleaning] }
+  expect node.hear(0, :stored(cleaning)) == Reaction {} and node.disk.listed.is_empty()
+  expect listed_by(node.hear(1, :stored(cleaning))) == [[cleaning]]
+}
+
+test "an own treatment that's confirmed while older answers are on their way needs no repair" {
+  var node = coordinator()
+  _ = node.start_read(first_read)
+  for owner in [0, 1] { _ = node.hear(owner, :stored(cleaning)) }
+  reaction = node.hear_empty_answers()
+  expect reaction.repairs.is_empty() and listed_by(reaction) == [[cleaning]]
+}
+
+test "a fallback's copy, another object's record and a later write aren't a read's own" {
+  var node = fallback()
+  _ = node.accept(Record { reference: "T3", object: "amphora", treatment: "Dusted" })
+  _ = node.start_read(first_read)
+  _ = node.accept(waxing)
+  reaction = node.hear_empty_answers()
+  expect reaction.repairs.is_empty() and listed_by(reaction) == [[]]
 }

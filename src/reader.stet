@@ -5,7 +5,9 @@ part of node
 pub fn Node.start_read(edit self, read: Read) -> List<Envelope> {
   claim @reads.is_open(read)
 
-  @reads.start(read)
+  // One that the node has confirmed is on a majority of the disks, so some answer will have it.
+  own = @accepted_catalog.find(@disk.accepted, read.object)
+  @reads.start(read, in_order(own.filter(record => @status(record) == :provisional)))
   @layout.owners(read.object).map(owner => @envelope(owner, :ask(read)))
 }
 
@@ -28,12 +30,13 @@ fn Node.add_questions(self, edit outgoing: List<Envelope>) {
 
 fn Node.answer(edit self, read: Read, reader: NodeId) -> Reaction {
   if not @layout.owners(read.object).has(@id) { return Reaction {} }
-  records = @catalog.find(@disk.records, read.object)
+  records = @stored_catalog.find(@disk.records, read.object)
   Reaction { reply: @envelope(reader, :answer(read, records)) }
 }
 
 // A record that's in all of a majority's answers is known to be on a majority of the disks. Any
-// other may not be, and if it were listed as it is, a later history could leave it out.
+// other may not be, even if it's the node's own, and if it were listed as it is, a later history
+// could leave it out.
 fn Node.note_answer(edit self, read: Read, owner: NodeId, records: [Record]) -> Reaction {
   spec envelope = Envelope { from: owner, to: (old @id), message: :answer(read, records) }
   claim identical(result, Reaction {
@@ -63,8 +66,9 @@ fn Node.note_answer(edit self, read: Read, owner: NodeId, records: [Record]) -> 
   claim drops_no_read(old @reads, @reads, result.finished)
   claim every other, _ in @reads.polls { (old @reads.polls).has(other) }
 
-  answers = @reads.note_answer(read, owner, records, @layout) else return Reaction {}
-  history = History { read, records: merged(answers), answers }
+  poll = @reads.note_answer(read, owner, records, @layout) else return Reaction {}
+  Poll { own, answers } = take poll
+  history = History { read, records: merged(answers, own), answers, own }
   repairs = history.records.filter(record => {
     answers.any((_, answer) => not answer.has(record)) and @status(record) == :provisional
   })

@@ -6,26 +6,31 @@ import ./history {
 import ./layout { Layout, NodeId }
 import ./message { Read, Record, Testimony }
 
+pub data Poll {
+  own: List<Record>,  // the node's own treatments that were provisional when the read started
+  answers: Answers = Map(),
+}
+
 pub data Draft { history: History, unconfirmed: Set<Record> }
 
 pub type Reads {
-  pub readonly polls: Map<Read, Answers> = Map(),
+  pub readonly polls: Map<Read, Poll> = Map(),
   pub readonly drafts: Map<Read, Draft> = Map(),
   waiters: Map<Record, Set<Read>> = Map(),  // so that a confirmation needn't search every draft
 }
   claim every read, draft in @drafts { draft.history.read == read }
 
 pub spec fn Reads.believes(self, testimony: Testimony) -> Bool {
-  (@polls.get(testimony.read) is some(answers) and says(answers, testimony))
+  (@polls.get(testimony.read) is some(poll) and says(poll.answers, testimony))
     or (@drafts.get(testimony.read) is some(draft) and rests_on(draft.history, testimony))
 }
 
 pub spec fn Reads.is_open(self, read: Read) -> Bool { @polls.has(read) or @drafts.has(read) }
 
 pub spec fn Reads.waits_for(self, read: Read, owner: NodeId, layout: Layout) -> Bool {
-  @polls.get(read) is some(answers)
+  @polls.get(read) is some(poll)
     and layout.owners(read.object).has(owner)
-    and not answers.has(owner)
+    and not poll.answers.has(owner)
 }
 
 // Says that each read that was open still is, unless it's among those that have finished.
@@ -45,7 +50,7 @@ pub fn Reads.open(self) -> List<Read> { by_number(@polls.keys() + @drafts.keys()
 
 fn by_number(reads: [Read]) -> List<Read> { reads.sorted_by(read => read.number) }
 
-pub fn Reads.start(edit self, read: Read) { @polls[read] = Map() }
+pub fn Reads.start(edit self, read: Read, take own: List<Record>) { @polls[read] = Poll { own } }
 
 // Lists the owners that each poll is still waiting for.
 pub fn Reads.unanswered(self, layout: Layout) -> List<(Read, NodeId)> {
@@ -66,7 +71,7 @@ pub fn Reads.unanswered(self, layout: Layout) -> List<(Read, NodeId)> {
       }
     }
 
-    silent = layout.owners(read.object).filter(owner => not @polls[read].has(owner))
+    silent = layout.owners(read.object).filter(owner => not @polls[read].answers.has(owner))
     questions.append(silent.map(owner => (read, owner)))
   }
 
@@ -74,15 +79,15 @@ pub fn Reads.unanswered(self, layout: Layout) -> List<(Read, NodeId)> {
   questions
 }
 
-// If this is the answer that makes a majority, ends the poll and returns its answers.
+// If this is the answer that makes a majority, ends the poll and returns it.
 pub fn Reads.note_answer(
   edit self,
   read: Read,
   from: NodeId,
   records: [Record],
   layout: Layout,
-) -> Answers? {
-  claim if result is some(answers) { is_majority(answers, read, layout) }
+) -> Poll? {
+  claim if result is some(poll) { is_majority(poll.answers, read, layout) }
   claim identical(@drafts, old @drafts)
   claim every other: Read {
     @polls.has(other) == ((old @polls).has(other) and (other != read or result is none))
@@ -91,7 +96,7 @@ pub fn Reads.note_answer(
   // Nothing is believed that some answer didn't say.
   claim every testimony: Testimony {
     if @believes(testimony)
-        or (result is some(answers) and testimony.read == read and says(answers, testimony)) {
+        or (result is some(poll) and testimony.read == read and says(poll.answers, testimony)) {
       (old self).believes(testimony)
         or (testimony.read == read
           and testimony.replica.owner == from
@@ -99,17 +104,20 @@ pub fn Reads.note_answer(
     }
   }
 
-  edit answers = try @polls.get(read)
+  edit poll = try @polls.get(read)
   owners = layout.owners(read.object)
-  if answers.has(from) or not owners.has(from) { return none }
-  answers[from] = Set.of(records)
-  if owners.count(owner => answers.has(owner)) <= layout.owner_count / 2 { return none }
+  if poll.answers.has(from) or not owners.has(from) { return none }
+  poll.answers[from] = Set.of(records)
+  if owners.count(owner => poll.answers.has(owner)) <= layout.owner_count / 2 { return none }
   @polls.swap_remove(read)
 }
 
-// Returns every record in the answers, once, in a history's order.
-pub fn merged(answers: Answers) -> List<Record> {
-  claim every record: Record { result.has(record) == is_in_any(answers, record) }
+// Returns every record in the answers and the node's own, once, in a history's order.
+pub fn merged(answers: Answers, own: [Record]) -> List<Record> {
+  claim every record: Record {
+    result.has(record) == (is_in_any(answers, record) or own.has(record))
+  }
+
   claim has_no_repeats(result)
 
   var records = Set<Record>()
@@ -122,6 +130,7 @@ pub fn merged(answers: Answers) -> List<Record> {
     records.add_all(answer)
   }
 
+  records.extend(own)
   in_order(records.keys())
 }
 

@@ -7,7 +7,7 @@ fn numbered(number: Int) -> Read { Read { number, object: "a" } }
 
 fn started(numbers: [Int]) -> Reads {
   var reads = Reads.new()
-  for number in numbers { reads.start(numbered(number)) }
+  for number in numbers { reads.start(numbered(number), []) }
   reads
 }
 
@@ -15,8 +15,8 @@ test "it takes more than half of the owners to end a poll, and later answers are
   (owner_count, majority) = each((1, 1), (2, 2), (3, 2), (4, 3), (5, 3))
   var reads = started([1])
   for owner in 0..owner_count {
-    answers = reads.note_answer(numbered(1), owner, [], Layout { node_count: 5, owner_count })
-    expect (answers is not none) == (owner + 1 == majority)
+    poll = reads.note_answer(numbered(1), owner, [], Layout { node_count: 5, owner_count })
+    expect (poll is not none) == (owner + 1 == majority)
     expect reads.is_empty() == (owner + 1 >= majority)
   }
 }
@@ -29,7 +29,7 @@ test "only an owner's first answer to this very read counts" {
   }
 
   expect reads.note_answer(numbered(2), 2, [], five_nodes)
-    == Map.of_pairs([(0, Set.of([dusting])), (2, Set())])
+    == Poll { own: [], answers: Map.of_pairs([(0, Set.of([dusting])), (2, Set())]) }
 }
 
 test "the silent owners are listed by read number, and then in the order of place" {
@@ -42,8 +42,10 @@ test "the silent owners are listed by read number, and then in the order of plac
     == [(2, 0), (2, 1), (2, 2), (3, 0), (3, 2)]
 }
 
-expect merged(Map.of_pairs([(0, Set.of([dusting])), (1, Set.of([dusting, waxing]))]))
+expect merged(Map.of_pairs([(0, Set.of([dusting])), (1, Set.of([dusting, waxing]))]), [])
   == [waxing, dusting]
+
+expect merged(Map.of_pairs([(0, Set.of([dusting]))]), [waxing, dusting]) == [waxing, dusting]
 
 test "a draft waits for all of its repairs, and those that end together go by number" {
   var reads = started([4])
