@@ -101,6 +101,9 @@ fn Session.start_read(edit self, reader: NodeId, object: Str) {
   }
 
   @say("node {reader} starts {name_of(read)}")
+  for record in @cluster.nodes[reader].reads.polls[read].own {
+    @say("node {reader} includes its own {record.reference} in read {read.number}")
+  }
 }
 
 fn Session.apply(edit self, upset: Upset) {
