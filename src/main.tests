@@ -831,3 +831,34 @@ test "a record that a node is repairing is its own in the next read" with scenar
     """
   expect_story(input, stdout)
 }
+
+test "a read repairs an own treatment that no owner has, and lists it only then" with scenarios {
+  input = """
+    weather 100 0 1
+    write 4 T10 a Waxed
+    write 0 T2 a Dusted
+    wait 1
+    weather 0 0 1
+    read 4 a
+    wait 40
+    status
+    wait 1
+    """
+  with_tool(() => {
+    lines = run_command("run -", input: input).stdout.lines().map(line => copy line.trim())
+    expect lines.filter(line => line.contains("node 4") or line.starts_with("T")) == [
+      "0  node 4 reports T10 provisional (receipts from 0 of 3 owners)",
+      "1  node 4 starts read 1 of a",
+      "1  node 4 includes its own T10 in read 1",
+      "3  node 4 repairs T2 for read 1",
+      "3  node 4 repairs T10 for read 1",
+      "5  node 4 reports T2 confirmed (receipts from 2 of 3 owners)",
+      "T10        a       provisional  0, 1, 2  0, 1, 2    3 for 0, 3 for 1, 3 for 2  Waxed",
+      "T2         a       confirmed    0, 1, 2  0, 1, 2    3 for 1, 3 for 2           Dusted",
+      "42  node 4 reports T10 confirmed (receipts from 2 of 3 owners)",
+      "42  node 4 finishes read 1 of a (2 treatments)",
+      "T2         Dusted",
+      "T10        Waxed",
+    ]
+  })
+}

@@ -71,3 +71,13 @@ test "$(grep -c 'node 2 finishes .* (1 treatment)' reads)" = 50000
 } | timeout 60 "$PROGRAM" run - > history
 test "$(grep -c 'node 3 repairs' history)" = 50000
 test "$(sed -n 's/^T\([0-9]*\) *Dusted$/\1/p' history)" = "$(seq 50000)"
+
+# A node reads each of 100,000 objects just after writing to it, and finds that treatment without
+# searching the others.
+{
+  printf 'weather 20 20 8\n'
+  seq 100000 | sed 's/.*/write 4 T& vase-& Dusted\nread 4 vase-&/'
+  printf 'recover\n'
+} | timeout 60 "$PROGRAM" run - > own
+test "$(grep -c 'node 4 includes its own T\([0-9]*\) in read \1$' own)" = 100000
+test "$(grep -c 'node 4 finishes .* (1 treatment)' own)" = 100000
