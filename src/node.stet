@@ -13,7 +13,7 @@ import ./message {
   Envelope, Message, Read, Record, Replica, Testimony, delivery, is_owners_receipt, is_receipt,
   mentions, testifies,
 }
-import ./reads { Draft, Poll, Reads, drops_no_read, merged, was_drafted }
+import ./reads { Draft, Poll, Reads, drops_no_read, keeps_own, merged, was_drafted }
 
 pub type Status = provisional | confirmed
 
@@ -97,6 +97,18 @@ pub type Node {
   claim every _, draft in @reads.drafts {
     is_backed(draft.history, draft.unconfirmed, @disk.receipts, @layout)
   }
+
+  // A read brings along only records of its object that the node coordinates.
+  claim every read: Read {
+    every record: Record {
+      if @reads.marks(read, record, is_own: true) {
+        record.object == read.object and @disk.accepted.has(record)
+      }
+    }
+  }
+
+  // Which records those are is settled when it starts.
+  claim every method except [start_read] { keeps_own(old @reads, @reads) }
 
   // Nothing that's stored, accepted or acknowledged is ever forgotten.
   claim every method {
@@ -242,6 +254,12 @@ pub fn Node.retry(edit self) -> List<Envelope> {
 
   var outgoing = List<Envelope>()
   for replica in @disk.awaited {
+    invariant every done in @disk.awaited {
+      if (old self).is_chasing(done) {
+        @is_chasing(done) and (_rest.has(done) or outgoing.has(delivery(@id, done)))
+      }
+    }
+
     // It may only just have been sent, so the owner gets one full interval to answer.
     chase = @chases.get(replica) else {
       @chases[replica] = :waiting
@@ -254,10 +272,6 @@ pub fn Node.retry(edit self) -> List<Envelope> {
       outgoing.push(@envelope(fallback, :hold(replica)))
       @chases[replica] = :asked(fallback)
     }
-  }
-
-  prove every replica in @disk.awaited {
-    if (old self).is_chasing(replica) { outgoing.has(delivery(@id, replica)) }
   }
 
   @add_handovers(edit outgoing)
@@ -362,12 +376,14 @@ pub fn Node.receive(edit self, envelope: Envelope) -> Reaction {
     }
   }
 
-  // It only takes on a record to repair it, and only repairs what an owner says that it has stored.
+  // It only takes on a record to repair it, and only one that an owner says that it has stored.
   claim every record: Record {
     @disk.accepted.has(record) == ((old @disk.accepted).has(record) or result.repairs.has(record))
   }
 
-  claim every record in result.repairs { (old self).is_told_of(envelope, record) }
+  claim every record in result.repairs {
+    (old @disk.accepted).has(record) or (old self).is_told_of(envelope, record)
+  }
 
   // A history is only given out once each of its records is known to be on a majority of the disks.
   claim every history in result.finished { is_backed(history, Set(), @disk.receipts, @layout) }
@@ -378,6 +394,7 @@ pub fn Node.receive(edit self, envelope: Envelope) -> Reaction {
     }
   }
 
+  claim every history in result.finished { (old @reads).gave_own(history) }
   claim drops_no_read(old @reads, @reads, result.finished)
   claim lists_just(old @disk.listed, @disk.listed, result.finished)
   claim every read, _ in @reads.polls { (old @reads.polls).has(read) }

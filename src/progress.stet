@@ -82,9 +82,14 @@ pub proof fn confirms_everything(earlier: Cluster, later: Cluster) {
   prove every id, node in later.nodes {
     every record in earlier.nodes[id].disk.accepted {
       every owner in later.layout.owners(record.object) {
-        earlier.can_talk(id, owner) and node.disk.receipts.has(Replica { record, owner })
+        node.disk.receipts.has(Replica { record, owner })
       }
     }
+  } by {
+    prove earlier.can_talk(id, owner)
+    prove earlier.nodes[id].disk.awaited.has(Replica { record, owner })
+      or earlier.nodes[id].disk.receipts.has(Replica { record, owner })
+    prove keeps_everything(earlier.nodes[id].disk, node.disk)
   }
 }
 

@@ -62,6 +62,7 @@ proof fn follows_from_true_answers(
 ) {
   require is_backed(history, Set(), receipts, layout)
   require every replica in receipts { is_stored(nodes, replica) }
+  require every record in history.own { record.object == history.read.object }
   require every testimony: Testimony {
     if rests_on(history, testimony) { is_true(nodes, starts, testimony) }
   }

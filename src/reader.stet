@@ -52,7 +52,11 @@ fn Node.note_answer(edit self, read: Read, owner: NodeId, records: [Record]) -> 
     sent.message is :store(record) and @disk.accepted.has(record)
   }
 
-  claim every record in result.repairs { (old self).is_told_of(envelope, record) }
+  claim every record in result.repairs {
+    (old @disk.accepted).has(record) or (old self).is_told_of(envelope, record)
+  }
+
+  claim every history in result.finished { (old @reads).gave_own(history) }
   claim every history in result.finished { is_backed(history, Set(), @disk.receipts, @layout) }
 
   claim every testimony: Testimony {
@@ -84,7 +88,9 @@ fn Node.note_answer(edit self, read: Read, owner: NodeId, records: [Record]) -> 
     return Reaction { finished: [history] }
   }
 
-  prove every record in repairs { (old self).is_told_of(envelope, record) } by {
+  prove every record in repairs {
+    history.own.has(record) or (old self).is_told_of(envelope, record)
+  } by {
     prove every sender, answer in answers {
       if answer.has(record) {
         (old self).is_told(envelope, Testimony {
@@ -146,6 +152,7 @@ fn Node.finish_reads(edit self, confirmed: Record?) -> List<History> {
   claim lists_just(old @disk.listed, @disk.listed, result)
     and drops_no_read(old @reads, @reads, result)
   claim every history in result { is_backed(history, Set(), @disk.receipts, @layout) }
+  claim every history in result { (old @reads).gave_own(history) }
 
   claim every history in result {
     every testimony: Testimony {

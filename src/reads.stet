@@ -25,6 +25,27 @@ pub spec fn Reads.believes(self, testimony: Testimony) -> Bool {
     or (@drafts.get(testimony.read) is some(draft) and rests_on(draft.history, testimony))
 }
 
+// Says that an open read has this record in its `own`, or that it doesn't.
+pub spec fn Reads.marks(self, read: Read, record: Record, is_own: Bool) -> Bool {
+  (@polls.get(read) is some(poll) and poll.own.has(record) == is_own)
+    or (@drafts.get(read) is some(draft) and draft.history.own.has(record) == is_own)
+}
+
+pub spec fn Reads.gave_own(self, history: History) -> Bool {
+  every record: Record { @marks(history.read, record, history.own.has(record)) }
+}
+
+// Says that no read has gained or lost an own treatment.
+pub spec fn keeps_own(was: Reads, now: Reads) -> Bool {
+  every read: Read {
+    every record: Record {
+      every is_own: Bool {
+        if now.marks(read, record, is_own) { was.marks(read, record, is_own) }
+      }
+    }
+  }
+}
+
 pub spec fn Reads.is_open(self, read: Read) -> Bool { @polls.has(read) or @drafts.has(read) }
 
 pub spec fn Reads.waits_for(self, read: Read, owner: NodeId, layout: Layout) -> Bool {
@@ -88,7 +109,8 @@ pub fn Reads.note_answer(
   layout: Layout,
 ) -> Poll? {
   claim if result is some(poll) { is_majority(poll.answers, read, layout) }
-  claim identical(@drafts, old @drafts)
+  claim if result is some(poll) { poll.own == (old @polls)[read].own }
+  claim identical(@drafts, old @drafts) and keeps_own(old self, self)
   claim every other: Read {
     @polls.has(other) == ((old @polls).has(other) and (other != read or result is none))
   }
