@@ -1,7 +1,7 @@
 // Joins the nodes to the network and a clock, and states the rules that span several nodes.
 part progress, quorum
 
-import ./history { History, has_no_repeats, is_fixed, rests_on }
+import ./history { History, has_no_repeats, is_fixed, is_in_any, rests_on }
 import ./layout { Layout, NodeId }
 import ./message {
   Envelope, Read, Record, Replica, Testimony, clash, delivery, is_receipt, mentions, testifies,
@@ -76,6 +76,19 @@ pub type Cluster {
   claim every start in @starts {
     every replica: Replica {
       if is_stored(start, replica) { is_stored(@nodes, replica) }
+    }
+  }
+
+  // An open read can tell which records were its node's own when it started.
+  claim every id, node in @nodes {
+    every read: Read {
+      every record: Record {
+        every is_own: Bool {
+          if node.reads.marks(read, record, is_own) {
+            is_well_marked(@starts, @layout, id, read, record, is_own)
+          }
+        }
+      }
     }
   }
 
@@ -215,12 +228,35 @@ pub fn Cluster.start_read(edit self, reader: NodeId, object: Str) {
     predates(@starts, @layout, record, @read_count) == (old self).majority_has_stored(record)
   }
 
+  // And whatever of that object its node has taken by now.
+  claim every record: Record {
+    was_own(@starts, reader, Read { number: @read_count, object }, record)
+      == (record.object == object
+        and reader < @nodes.size
+        and (old @nodes)[reader].disk.accepted.has(record))
+  }
+
   claim identical(@starts[..old @read_count], old @starts)
 
   @starts = proof_only(@starts + [@nodes])
   @read_count += 1
   if @down.has(reader) { fail NodeIsDown {} }
-  send_all(edit @network, @nodes[reader].start_read(Read { number: @read_count, object }), @now)
+  read = Read { number: @read_count, object }
+  send_all(edit @network, @nodes[reader].start_read(read), @now)
+
+  // What the node has left out of `own`, it has confirmed, so a majority has it already.
+  prove every record: Record {
+    is_well_marked(
+      @starts,
+      @layout,
+      reader,
+      read,
+      record,
+      @nodes[reader].reads.polls[read].own.has(record),
+    )
+  } by {
+    receipts_show_majority(old @nodes, @layout, (old @nodes)[reader].disk.receipts, record)
+  }
 }
 
 pub fn Cluster.apply(edit self, upset: Upset) {
@@ -280,8 +316,10 @@ pub fn Cluster.step(edit self, deadline: Int) -> Event? {
     @majority_has_stored(record)
   }
 
-  claim if result is some(:delivered(_, reaction)) {
-    every history in reaction.finished { @is_right(history) and @has_listed(history) }
+  claim if result is some(:delivered(envelope, reaction)) {
+    every history in reaction.finished {
+      @is_right(history) and @has_listed(history) and @shows_own(envelope.to, history)
+    }
   }
 
   // Nothing reaches a node that's down, or crosses a link that's cut.
@@ -346,8 +384,10 @@ fn Cluster.deliver(edit self) -> Event {
     @majority_has_stored(record)
   }
 
-  claim if result is :delivered(_, reaction) {
-    every history in reaction.finished { @is_right(history) and @has_listed(history) }
+  claim if result is :delivered(envelope, reaction) {
+    every history in reaction.finished {
+      @is_right(history) and @has_listed(history) and @shows_own(envelope.to, history)
+    }
   }
 
   envelope = @network.arrive(@down) else return :lost
@@ -373,6 +413,7 @@ fn Cluster.react(edit self, envelope: Envelope) -> Reaction {
   claim every sent in result.stores { @is_sound(sent) }
   claim if result.confirmed is some(record) { @majority_has_stored(record) }
   claim every history in result.finished { @is_right(history) and @has_listed(history) }
+  claim every history in result.finished { @shows_own(envelope.to, history) }
 
   claim @has_taken(old self, envelope, result.reply)
 
@@ -407,6 +448,11 @@ fn Cluster.react(edit self, envelope: Envelope) -> Reaction {
 
   prove every history in reaction.finished { is_right(@nodes, @starts, @layout, history) } by {
     follows_from_true_answers(@nodes, @starts, @layout, @nodes[envelope.to].disk.receipts, history)
+  }
+
+  prove every history in reaction.finished { shows_own(@starts, envelope.to, history) } by {
+    prove (old @nodes)[envelope.to].reads.gave_own(history)
+    follows_from_marks(@nodes, @starts, @layout, envelope.to, history)
   }
 
   prove every record in @nodes[envelope.to].disk.listed { is_on_majority(@nodes, @layout, record) }

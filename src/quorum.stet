@@ -23,6 +23,43 @@ spec fn is_right(nodes: [Node], starts: [List<Node>], layout: Layout, history: H
     }
 }
 
+// Says that a history lists all of its read's own treatments, and otherwise only what was answered.
+pub spec fn Cluster.shows_own(self, reader: NodeId, history: History) -> Bool {
+  shows_own(@starts, reader, history)
+}
+
+spec fn shows_own(starts: [List<Node>], reader: NodeId, history: History) -> Bool {
+  every record: Record {
+    history.records.has(record)
+      == (was_own(starts, reader, history.read, record) or is_in_any(history.answers, record))
+  }
+}
+
+// Says that the record is of the read's object, and that this node had taken it when that started.
+spec fn was_own(starts: [List<Node>], reader: NodeId, read: Read, record: Record) -> Bool {
+  record.object == read.object
+    and 1 <= read.number <= starts.size
+    and reader < starts[read.number - 1].size
+    and starts[read.number - 1][reader].disk.accepted.has(record)
+}
+
+// A read brings along only its own treatments, and leaves one behind only if a majority had it.
+spec fn is_well_marked(
+  starts: [List<Node>],
+  layout: Layout,
+  reader: NodeId,
+  read: Read,
+  record: Record,
+  is_own: Bool,
+) -> Bool {
+  1 <= read.number <= starts.size
+    and if is_own {
+      was_own(starts, reader, read, record)
+    } else {
+      not was_own(starts, reader, read, record) or predates(starts, layout, record, read.number)
+    }
+}
+
 pub spec fn Cluster.has_listed(self, history: History) -> Bool {
   any node in @nodes {
     every record in history.records { node.disk.listed.has(record) }
@@ -51,6 +88,16 @@ proof fn majority_stays(earlier: [Node], later: [Node], layout: Layout, record: 
   }
 
   claim if is_on_majority(earlier, layout, record) { is_on_majority(later, layout, record) }
+}
+
+proof fn receipts_show_majority(
+  nodes: [Node],
+  layout: Layout,
+  receipts: Set<Replica>,
+  record: Record,
+) {
+  require every replica in receipts { is_stored(nodes, replica) }
+  claim if has_majority(receipts, layout, record) { is_on_majority(nodes, layout, record) }
 }
 
 proof fn follows_from_true_answers(
@@ -117,4 +164,20 @@ proof fn follows_from_true_answers(
       })
     }
   }
+}
+
+// An own treatment was either brought along, or was on a majority, so that a right history has it.
+proof fn follows_from_marks(
+  nodes: [Node],
+  starts: [List<Node>],
+  layout: Layout,
+  reader: NodeId,
+  history: History,
+) {
+  require is_fixed(history, layout), is_right(nodes, starts, layout, history)
+  require every record: Record {
+    is_well_marked(starts, layout, reader, history.read, record, history.own.has(record))
+  }
+
+  claim shows_own(starts, reader, history)
 }

@@ -4,6 +4,19 @@ part of node
 
 pub fn Node.start_read(edit self, read: Read) -> List<Envelope> {
   claim @reads.is_open(read)
+  claim identical(@disk, old @disk)
+  claim identical(@reads.drafts, old @reads.drafts)
+  claim every other, poll in @reads.polls {
+    other == read or ((old @reads.polls).has(other) and identical(poll, (old @reads.polls)[other]))
+  }
+
+  // It brings along just the records of that object that it coordinates and hasn't confirmed.
+  claim @reads.polls.get(read) is some(poll) and every record: Record {
+    poll.own.has(record)
+      == (record.object == read.object
+        and @disk.accepted.has(record)
+        and not has_majority(@disk.receipts, @layout, record))
+  }
 
   // One that the node has confirmed is on a majority of the disks, so some answer will have it.
   own = @accepted_catalog.find(@disk.accepted, read.object)
