@@ -451,7 +451,6 @@ fn Cluster.react(edit self, envelope: Envelope) -> Reaction {
   }
 
   prove every history in reaction.finished { shows_own(@starts, envelope.to, history) } by {
-    prove (old @nodes)[envelope.to].reads.gave_own(history)
     follows_from_marks(@nodes, @starts, @layout, envelope.to, history)
   }
 
