@@ -37,8 +37,10 @@ and moves to the next fallback if that one is silent too. The fallback sends the
 acknowledges it, and then passes the receipt on.
 
 A read asks the object's owners for their records, and its history is every record in the first majority
-of answers. If one of those answers lacks a record, the node *repairs* it: it becomes a coordinator, and
-holds the history back until it has confirmed that record. So no later history can leave it out.
+of answers, together with its *own* treatments: those of the object that the node coordinated when the
+read started. The read names the ones that the node hasn't confirmed yet. If one of those answers lacks a
+record, own or not, the node *repairs* it: it becomes a coordinator, if it isn't one, and holds the history
+back until it has confirmed that record. So no later history can leave it out.
 
 The nodes' rules are in src/node.stet and src/reader.stet, the network is in src/network.stet, and
 src/cluster.stet joins them. src/progress.stet has the proof that the work gets done in time, and
@@ -74,6 +76,9 @@ numbers are those of the rules in NOTES.md.
   had stored when the read started, and so all that had been confirmed or listed by then. It lists only
   records of that object that a majority has stored, and no reference twice. From then on, the `status`
   table calls them all confirmed.
+- **Own treatments (10).** A finished history lists every record of the object that its node had taken,
+  from a `write` or a repair, when the read started, even if it had crashed in between. Besides those it
+  lists just what's in the answers, so a fallback's copy or a later write gets in only through an answer.
 - **Open reads (part of 9).** An owner answers each question with just the records of that object that it
   has stored. Until a majority has answered, each retry asks every owner that hasn't. A read ends only by
   finishing, or in a crash, which ends all of that node's. If `recover` finishes, no read is open.
@@ -92,6 +97,7 @@ the nodes' answers and the table's cells, before anything is printed.
   most 42 ticks, and that a read finishes as soon as its repairs are confirmed.
 - That a read repairs no more than it has to, that only an owner's first answer counts, and the order of
   a history, of the questions, and of reads that end together.
+- That a read names each unconfirmed own treatment once, in order, as it starts.
 - The whole of a handoff, while a coordinator can't reach an owner: that its request is put on the
   network, that it moves on from a silent fallback, and that the receipt gets back to it. Generated
   crashes and cuts test this on 6 nodes.
@@ -103,7 +109,8 @@ the nodes' answers and the table's cells, before anything is printed.
 - That a good script is accepted, and is read and played as written, and that a storm writes as many
   records as it's asked to.
 - The printed story, the tables of disks and of a history, and the `status` table's layout and its columns of nodes.
-  test/run.sh audits the story and the tables of a storm of 50,000 records, and makes 50,000 reads at once.
+  test/run.sh audits the story and the tables of a storm of 50,000 records. It also makes 50,000 reads at
+  once, and 100,000 at a node that has just written to each of their objects.
 
 On 5 nodes, a storm of a million records takes about 30 seconds and 2 GB. Large clusters are much
 slower: on 100 nodes, 8,000 records take about 20 seconds. A wait takes time in proportion to its ticks,
