@@ -55,23 +55,24 @@ numbers are those of the rules in NOTES.md.
 - **Hints (3).** A fallback takes each copy that it's asked to hold for an owner. It drops the copy and
   its hint only on that owner's own receipt, and by then the owner has the record. Until then, each of
   its retries sends the copy again, and afterward it passes the receipt on to the coordinator that
-  last asked for it.
+  the hint names.
 - **No duplicates (4).** An owner's first delivery of a record adds one record to its disk, and a repeat
   changes nothing. Every stored or hinted copy is, word for word, a record that some node was handed.
-  No script that's accepted, and no storm, uses one reference for two records, so no two stored records
-  share one unless they're the same. The `status` table has exactly one row for each record.
+  No script that's accepted, and no storm, uses one reference for two different records.
+  The `status` table has exactly one row for each record.
 - **Nothing is taken back (5).** No stored record is ever lost, and no coordinator takes a confirmation
   back. A row of the `status` table says confirmed exactly when one of its coordinators does or a
   finished read has listed it, so no later table takes that back either.
-- **The work gets done (6).** From its second retry after it took the record or last crashed, a
-  coordinator sends an unanswered copy to its owner every time, and also asks a fallback to hold it, if
-  the record has one other than itself.
-  - Say that the network has stopped losing and delaying messages, and that a coordinator or a fallback
-    is up and linked to an owner that's up. After `wait 43` or longer, that owner has every copy that the
-    node owed it when the wait began, and a coordinator has its receipts. Other nodes may still be down.
+- **The work gets done (6).** A coordinator may let one retry go by after it takes a record or restarts.
+  At every later retry, it sends the record to each owner whose receipt it lacks. It also asks a fallback
+  to hold that copy, if there's one besides itself.
+  - Say that the weather is *calm*: a LOSS of 0 and a DELAY of 1. After `wait 43` or longer, an owner has
+    every copy that a coordinator or a fallback owed it when the wait began, provided that the two are up
+    and linked. A coordinator has the receipts too. Other nodes may still be down.
   - If there are no faults left at all, then after that wait every record is on all of its owners, and
-    is confirmed by each node that had taken it when the wait began. A repair that starts later may not be.
-  - If `recover` finishes, that's true of the repairs too, and no hints are left.
+    is confirmed by each node that had taken it when the wait began.
+  - If `recover` finishes, every record is on all of its owners and is confirmed by all of its
+    coordinators, and no hints are left.
 - **Histories (7, 8).** A finished history lists every record of the object that a majority of its owners
   had stored when the read started, and so all that had been confirmed or listed by then. It lists only
   records of that object that a majority has stored, and no reference twice. From then on, the `status`
@@ -80,21 +81,27 @@ numbers are those of the rules in NOTES.md.
   from a `write` or a repair, when the read started, even if it had crashed in between. Besides those it
   lists just what's in the answers, so a fallback's copy or a later write gets in only through an answer.
 - **Open reads (part of 9).** An owner answers each question with just the records of that object that it
-  has stored. Until a majority has answered, each retry asks every owner that hasn't. A read ends only by
-  finishing, or in a crash, which ends all of that node's. If `recover` finishes, no read is open.
-- **Faults.** A crash, a restart, a cut, a mend or a change of weather changes just the fault that it
-  names, and touches no disk. A crash wipes the node's memory. Nothing is delivered to a node that's down,
-  or over a link that's cut.
+  has stored. Until a majority has answered, each retry asks every owner that hasn't. A node keeps a read
+  open until it finishes or the node's memory is wiped. If `recover` finishes, no read is open.
+- **Faults.** A crash, a restart, a cut, a mend or a change of weather starts or ends no other fault, and
+  touches no disk. A crash wipes the node's memory, which ends its open reads. That nothing else wipes it
+  is only tested. Nothing is delivered to a node that's down, or over a link that's cut.
+
+Where a node is said to send, ask or answer, what's proved is that it makes the message. That retries really
+happen and messages really arrive is proved only as far as the promises about `wait 43` go: in calm weather,
+for copies sent to owners and for the owners' receipts. That nodes go on retrying while the weather is losing
+messages is neither proved nor tested.
 
 The proofs take it that nodes don't lie and that disks don't fail, as the simulation does. They're about
-steps that finish, so they don't rule out a panic, an endless loop or running out of memory. They stop at
-the nodes' answers and the table's cells, before anything is printed.
+steps that finish, so they don't rule out a panic, an endless loop or running out of memory. They don't cover
+the printing.
 
 ## What's only tested
 - That `wait` and `recover` finish. Generated faults test that the cluster settles within 200 ticks of
   their end, when delays are at most 90, with every disk audited after every event.
 - That every open read finishes once the outages end (9). The same generated faults test that it takes at
   most 42 ticks, and that a read finishes as soon as its repairs are confirmed.
+- That a node loses its open reads only in its own crash, and not in a restart or any other fault.
 - That a read repairs no more than it has to, that only an owner's first answer counts, and the order of
   a history, of the questions, and of reads that end together.
 - That a read names each unconfirmed own treatment once, in order, as it starts.
@@ -105,7 +112,8 @@ the nodes' answers and the table's cells, before anything is printed.
 - That the network loses, delays and repeats as much as it's told to, and that a node that's down
   sends nothing.
 - That a script is refused if two of its references differ only in unseen characters, or in how an
-  accent was typed, or if an object that's read and one that's written do.
+  accent was typed, or if an object that's read and one that's written do. A few rare characters get past
+  this check (see REVIEWS.md).
 - That a good script is accepted, and is read and played as written, and that a storm writes as many
   records as it's asked to.
 - The printed story, the tables of disks and of a history, and the `status` table's layout and its columns of nodes.
