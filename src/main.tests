@@ -109,6 +109,22 @@ test "a reference pasted with an invisible mark doesn't list its treatment twice
   })
 }
 
+fn expect_refusal(input: Str, complaint: Str) {
+  stderr = "handoff: {complaint}\n"
+  with_tool(() => {
+    expect run_command("run -", input: input) == CommandResult { exit_code: 1, stderr }
+  })
+}
+
+test "a step doesn't vanish into the treatment or the comment before it" with scenarios {
+  (input, number) = each(
+    ("write 4 T1 amphora Waxed\u{2028}write 4 T2 amphora Glued\nwait 5\nstatus\n", 1),
+    ("wait 1\u{2028}\n# note\u{85}write 4 T2 amphora Glued\nwait 5\nstatus\n", 2),
+  )
+  problem = "some editors would break this line, at a U+000B, U+000C, U+0085, U+2028 or U+2029"
+  expect_refusal(input, "line {number}: {problem}")
+}
+
 test "nothing is played if the script is wrong or missing" with scenarios {
   with_tool(() => {
     stderr = "handoff: line 2: a link needs two different nodes\n"
