@@ -151,3 +151,60 @@ test "a script is refused once an object that's read only looks like one that's 
     expect parse(source, five_nodes).size == at + 1
   }
 }
+
+// Every Unicode space but LF and CR. Some editors break a line at the first five.
+const spaces = "\u{b}\u{c}\u{85}\u{2028}\u{2029}\t \u{a0}\u{1680}\u{2000}\u{2001}\u{2002}\u{2003}\u{2004}\u{2005}\u{2006}\u{2007}\u{2008}\u{2009}\u{200a}\u{202f}\u{205f}\u{3000}".char_list()
+const break_count = 5
+
+type Space = Int where 0 <= it <= 22
+
+// Returns the first bad line's number if the script is refused, and its steps if it isn't.
+fn outcome_of(source: Str) -> (Int?, List<Step>) {
+  steps = parse(source, five_nodes) catch bad { return (bad.number, []) }
+  (none, steps)
+}
+
+test "a script is accepted only if it has the same steps in every editor" (
+  lines: List<(Pick, List<(Size, Space)>, Pick)>,
+) {
+  var source = "", expected = List<Step>()
+  for at, (kind, pasted, ending) in lines {
+    words = ["write 4 T1 vase Cleaned the glaze", "# status", "status"][kind].words().list()
+
+    // There's a gap before each word, and one after the last.
+    var gaps: List<Text> = List.filled(words.size + 1, " "), is_broken = false
+    for (place, space) in pasted {
+      gap = place % gaps.size
+      gaps[gap].push_char(spaces[space])
+      if space < break_count and 0 < gap < words.size { is_broken = true }
+    }
+
+    for gap, word in words { source.add("{gaps[gap]}{word}") }
+    source.add("{gaps[words.size]}{["\n", "\r\n", "\r"][ending]}")
+    if is_broken {
+      expect outcome_of("{source}explode") == (at + 1, [])
+      return
+    }
+
+    if kind != 1 {
+      expected.push(if kind == 0 { :write(4, cleaning) } else { :status })
+    }
+
+    expect parse(source, five_nodes) == expected
+    for space in spaces[..break_count] {
+      expect parse(source.replace("{space}", "\n"), five_nodes) == expected
+    }
+  }
+}
+
+test "each space is a space at the ends of a line, and inside one unless it may be a break" {
+  space = each(0..spaces.size)
+  line = each("write 4 T1 vase Cleaned the glaze", "read 4 vase", "cut 1 2", "# status")
+  steps = parse(line, five_nodes)
+  expect parse("{spaces[space]} {line} {spaces[space]}", five_nodes) == steps
+  for gap, byte in line.bytes {
+    if byte != ' ' { continue }
+    outcome = outcome_of("{spaces[space]}\n{line[..gap]}{spaces[space]}{line[gap + 1..]}")
+    expect outcome == if space < break_count { (2, []) } else { (none, steps) }
+  }
+}
