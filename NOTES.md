@@ -19,6 +19,7 @@
 9. Once the outages end, every open read finishes.
 10. A history lists, once each, every treatment of the object that its node had taken before the read
     started.
+11. No accepted script has U+000B, U+000C, U+0085, U+2028 or U+2029 between two words of a line.
 
 ## Other rules
 - Two writes are the same treatment if the reference, the object and the words all match, whichever
@@ -34,8 +35,10 @@
 - A script is refused, at the later line, if an object that's read and one that's written differ only in
   those ways. Two that are only written, or only read, may.
 - A reference and an object are one word each, and are compared exactly. Spacing in a treatment is ignored.
-  Any Unicode space separates words, including a no-break space.
-- A script's lines may end in LF, CR LF or CR. A `#` after the start of a line is just part of a word.
+  Any Unicode space separates words, including a no-break space, except for the five of rule 11.
+- Only LF, CR LF and CR end a script's line, or count toward its number. A line, even a comment, is refused
+  if it still has one of those five once the spaces at its ends are dropped. At the ends they're spaces.
+- A `#` after the start of a line is just part of a word.
 - Half of the owners isn't a majority, so 4 owners need 3 receipts.
 - An owner is never a fallback for another owner, and a coordinator is never its own fallback. If no
   other node can be one, as with `--nodes 3`, no hint is made, and the coordinator just retries the owners.

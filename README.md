@@ -15,7 +15,8 @@ seed gives the same run, and `--trace` prints each message that arrives. `run -`
 The exit code is 1 for a mistake in a script, and 2 for a bad option or a file that can't be read.
 It's 101 if the output can't be written, and 102 if memory runs out.
 
-A script has one step on each line, and a line that starts with `#` is a comment.
+A script has one step on each line, and a line that starts with `#` is a comment. A line is refused if it has
+U+000B, U+000C, U+0085, U+2028 or U+2029 between two words, since some editors would show it as two lines.
 
 | Step | What happens |
 |-|-|
@@ -111,6 +112,8 @@ the printing.
 - That each node is either an owner or a fallback of an object, and that objects are spread evenly.
 - That the network loses, delays and repeats as much as it's told to, and that a node that's down
   sends nothing.
+- That a line is refused if some editor would break it between two words (11). Every Unicode space is tried
+  inside steps and comments, and at their ends.
 - That a script is refused if two of its references differ only in unseen characters, or in how an
   accent was typed, or if an object that's read and one that's written do. A few rare characters get past
   this check (see REVIEWS.md).

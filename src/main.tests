@@ -125,6 +125,32 @@ test "a step doesn't vanish into the treatment or the comment before it" with sc
   expect_refusal(input, "line {number}: {problem}")
 }
 
+test "a page break at the end of a line, and a name with something to see, are accepted"
+    with scenarios {
+  input = "\u{c}\n# Page two\u{2029}\n\u{c}write 4 T1 amphora Waxed\u{a0}twice \u{2028}\r\n"
+    + "write 4 T1\u{e000} amphora Glued\u{85}\nwrite 4 T2\u{fff9} codex Rebound\u{b}\nwait 5\n"
+  stdout = """
+        0  node 4 reports T1 provisional (receipts from 0 of 3 owners)
+        0  node 4 reports T1\u{e000} provisional (receipts from 0 of 3 owners)
+        0  node 4 reports T2\u{fff9} provisional (receipts from 0 of 3 owners)
+        1  owner 0 stores T1
+        1  owner 1 stores T1
+        1  owner 2 stores T1
+        1  owner 0 stores T1\u{e000}
+        1  owner 1 stores T1\u{e000}
+        1  owner 2 stores T1\u{e000}
+        1  owner 1 stores T2\u{fff9}
+        1  owner 2 stores T2\u{fff9}
+        1  owner 3 stores T2\u{fff9}
+        2  node 4 reports T1 confirmed (receipts from 2 of 3 owners)
+        2  node 4 reports T1\u{e000} confirmed (receipts from 2 of 3 owners)
+        2  node 4 reports T2\u{fff9} confirmed (receipts from 2 of 3 owners)
+        5  messages: 18 sent, 0 repeated, 0 lost
+
+    """
+  expect_story(input, stdout)
+}
+
 test "nothing is played if the script is wrong or missing" with scenarios {
   with_tool(() => {
     stderr = "handoff: line 2: a link needs two different nodes\n"

@@ -20,6 +20,7 @@ pub type Step =
 
 pub table Problem  | message: LogLine {
   not_utf8         | "the line isn't UTF-8"
+  doubtful_break   | "some editors would break this line, at a U+000B, U+000C, U+0085, U+2028 or U+2029"
   unknown_step     | "expected write, crash, restart, cut, mend, weather, wait, recover, status, disks or read"
   no_such_node     | "expected a node's number, from 0 to one less than --nodes"
   same_node        | "a link needs two different nodes"
@@ -57,6 +58,7 @@ pub fn parse(source: [u8], layout: Layout) -> List<Step> {
 
     number += 1
     line = unicode.trim(bytes.utf8() else fail BadLine { number, problem: :not_utf8 })
+    if line.chars.any(may_break_line) { fail BadLine { number, problem: :doubtful_break } }
     if line.is_empty() or line.starts_with("#") { continue }
     step = parse_step(line, layout) catch problem { fail BadLine { number, problem } }
     if step is :write(_, record) {
@@ -71,6 +73,9 @@ pub fn parse(source: [u8], layout: Layout) -> List<Step> {
 
   steps
 }
+
+// Editors disagree on whether these spaces end a line, so inside one they could hide a step.
+fn may_break_line(c: Char) -> Bool { c is '\u{b}' | '\u{c}' | '\u{85}' | '\u{2028}' | '\u{2029}' }
 
 // The names that the steps so far have given their objects, by how those names look.
 type Objects { written: Map<Text, Set<Text>> = Map(), read: Map<Text, Set<Text>> = Map() }

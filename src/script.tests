@@ -39,7 +39,7 @@ test "a treatment may be written again, and spacing doesn't make it a different 
 }
 
 test "a space that was pasted from a document is a space like any other" {
-  space = each("\u{a0}", "\u{202f}", "\u{3000}", "\u{b}")
+  space = each("\u{a0}", "\u{202f}", "\u{3000}")
   line = "write 4 T1 vase Cleaned the glaze"
   pasted = each(
     "write 4 T1 vase{space}Cleaned the glaze",
