@@ -125,6 +125,11 @@ test "a step doesn't vanish into the treatment or the comment before it" with sc
   expect_refusal(input, "line {number}: {problem}")
 }
 
+test "an invisible word doesn't become a record's object" with scenarios {
+  input = "write 4 T1 \u{200b} amphora Waxed\nwait 5\nread 4 amphora\nwait 5\n"
+  expect_refusal(input, "line 1: the object has only invisible characters")
+}
+
 test "a page break at the end of a line, and a name with something to see, are accepted"
     with scenarios {
   input = "\u{c}\n# Page two\u{2029}\n\u{c}write 4 T1 amphora Waxed\u{a0}twice \u{2028}\r\n"
