@@ -44,8 +44,23 @@ pub spec fn has_no_clash(steps: [Step]) -> Bool {
   }
 }
 
+spec fn has_nothing_blank(step: Step) -> Bool {
+  match step {
+    :write(_, record) => {
+      not (looks_blank(record.reference)
+        or looks_blank(record.object)
+        or looks_blank(record.treatment))
+    }
+    :read(_, object) => not looks_blank(object)
+    :upset(_) | :wait(_) | :recover | :status | :disks => true
+  }
+}
+
 pub fn parse(source: [u8], layout: Layout) -> List<Step> {
   claim if succeeds { has_no_clash(result) }
+  claim if succeeds {
+    every step in result { has_nothing_blank(step) }
+  }
 
   text =
     (source.strip_prefix(byte_order_mark) else source).replace("\r\n", "\n").replace("\r", "\n")
@@ -106,15 +121,21 @@ fn add_name(edit names: Map<Text, Set<Text>>, name: Str, others: Map<Text, Set<T
 }
 
 // Returns what a reader can make out of a name. Two references that look the same would read as one
-// treatment that's listed twice. U+FFFD goes too, since it's printed for any unsafe character.
+// treatment that's listed twice.
 fn look_of(name: Str) -> Text {
   var legible = ""
   for c in name.chars {
-    is_hidden = unicode.is_default_ignorable(c) or c.is_unsafe_to_print() or c == '\u{fffd}'
-    if not is_hidden { legible.push_char(c) }
+    if not is_unseen(c) { legible.push_char(c) }
   }
 
   unicode.nfc(legible)
+}
+
+fn looks_blank(text: Str) -> Bool { text.chars.all(c => c.is_space() or is_unseen(c)) }
+
+// U+FFFD counts, since it's printed for any unsafe character.
+fn is_unseen(c: Char) -> Bool {
+  unicode.is_default_ignorable(c) or c.is_unsafe_to_print() or c == '\u{fffd}'
 }
 
 fn parse_step(line: Str, layout: Layout) -> Step {

@@ -208,3 +208,32 @@ test "each space is a space at the ends of a line, and inside one unless it may 
     expect outcome == if space < break_count { (2, []) } else { (none, steps) }
   }
 }
+
+// Only the last two can be seen.
+const marks = "\u{200b}\u{feff}\u{ad}\u{1b}\u{202e}\u{fffd}\u{e0001}x\u{e000}".char_list()
+
+type Mark = Int where 0 <= it < marks.size
+type Word = List<Mark> where 1 <= it.size <= 3
+type Treatment = List<Word> where 1 <= it.size <= 3
+
+fn spelled(word: Word) -> Text { word.map(mark => "{marks[mark]}").join("") }
+
+fn can_be_seen(word: Word) -> Bool { word.any(mark => mark >= marks.size - 2) }
+
+test "a write or a read is taken as it's typed, if each part has something to see" (
+  reference: Word,
+  object: Word,
+  treatment: Treatment,
+) {
+  record = Record {
+    reference: spelled(reference),
+    object: spelled(object),
+    treatment: treatment.map(spelled).join(" "),
+  }
+
+  is_legible = can_be_seen(reference) and can_be_seen(object) and treatment.any(can_be_seen)
+  expect outcome_of("\nwrite 4 {record.reference} {record.object} {record.treatment}")
+    == if is_legible { (none, [:write(4, record)]) } else { (2, []) }
+  expect outcome_of("\nread 4 {record.object}")
+    == if can_be_seen(object) { (none, [:read(4, record.object)]) } else { (2, []) }
+}
