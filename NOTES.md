@@ -20,6 +20,7 @@
 10. A history lists, once each, every treatment of the object that its node had taken before the read
     started.
 11. No accepted script has U+000B, U+000C, U+0085, U+2028 or U+2029 between two words of a line.
+12. No accepted script has a reference, an object or a treatment with nothing to see.
 
 ## Other rules
 - Two writes are the same treatment if the reference, the object and the words all match, whichever
@@ -34,6 +35,8 @@
   accent was typed. `T1` with a Cyrillic T is a different reference. Only the script reader checks this.
 - A script is refused, at the later line, if an object that's read and one that's written differ only in
   those ways. Two that are only written, or only read, may.
+- A `write` or a `read` is refused if its reference, its object or its whole treatment has nothing but unseen
+  characters and spaces. A treatment with something to see keeps its unseen characters, and its unseen words.
 - A reference and an object are one word each, and are compared exactly. Spacing in a treatment is ignored.
   Any Unicode space separates words, including a no-break space, except for the five of rule 11.
 - Only LF, CR LF and CR end a script's line, or count toward its number. A line, even a comment, is refused

@@ -84,6 +84,8 @@ numbers are those of the rules in NOTES.md.
 - **Open reads (part of 9).** An owner answers each question with just the records of that object that it
   has stored. Until a majority has answered, each retry asks every owner that hasn't. A node keeps a read
   open until it finishes or the node's memory is wiped. If `recover` finishes, no read is open.
+- **Nothing blank (12).** In a script that's accepted, every reference, object and treatment has a character
+  that's neither a space nor unseen. Which characters are unseen is only tested.
 - **Faults.** A crash, a restart, a cut, a mend or a change of weather starts or ends no other fault, and
   touches no disk. A crash wipes the node's memory, which ends its open reads. That nothing else wipes it
   is only tested. Nothing is delivered to a node that's down, or over a link that's cut.

@@ -26,6 +26,9 @@ pub table Problem  | message: LogLine {
   same_node        | "a link needs two different nodes"
   bad_write        | "expected write NODE REFERENCE OBJECT TREATMENT"
   bad_read         | "expected read NODE OBJECT"
+  blank_reference  | "the reference has only invisible characters"
+  blank_object     | "the object has only invisible characters"
+  blank_treatment  | "the treatment has only invisible characters"
   reference_taken  | "an earlier line uses this reference for a different treatment"
   lookalike        | "this reference looks like an earlier one, but its characters differ"
   lookalike_object | "an object that's read and one that's written look the same, but their characters differ"
@@ -142,7 +145,7 @@ fn parse_step(line: Str, layout: Layout) -> Step {
   var words = Words { left: unicode.words(line).reversed(), node_count: layout.node_count }
   step: Step = match words.left.pop() else "" {
     "write" => :write(words.node(), words.record())
-    "read" => :read(words.node(), words.left.pop() else fail Problem.bad_read)
+    "read" => :read(words.node(), words.object_to_read())
     "crash" => :upset(:crash(words.node()))
     "restart" => :upset(:restart(words.node()))
     "cut" => {
@@ -194,5 +197,15 @@ fn Words.record(edit self) -> Record {
   reference = @left.pop() else fail Problem.bad_write
   object = @left.pop() else fail Problem.bad_write
   if @left.is_empty() { fail Problem.bad_write }
-  Record { reference, object, treatment: replace(edit @left, []).reversed().join(" ") }
+  treatment = replace(edit @left, []).reversed().join(" ")
+  if looks_blank(reference) { fail Problem.blank_reference }
+  if looks_blank(object) { fail Problem.blank_object }
+  if looks_blank(treatment) { fail Problem.blank_treatment }
+  Record { reference, object, treatment }
+}
+
+fn Words.object_to_read(edit self) -> Text {
+  object = @left.pop() else fail Problem.bad_read
+  if looks_blank(object) { fail Problem.blank_object }
+  object
 }

@@ -64,6 +64,10 @@ test "a bad line is refused with its number" {
     ("write 0", Problem.bad_write),
     ("write 0 T2", Problem.bad_write),
     ("write 0 T2 vase", Problem.bad_write),
+    ("write 0 \u{200b} T2 vase Waxed", Problem.blank_reference),
+    ("write 0 T2 \u{200b} vase Waxed", Problem.blank_object),
+    ("write 0 T2 vase \u{200b}\u{a0}\u{feff}", Problem.blank_treatment),
+    ("read 0 \u{200b} vase", Problem.blank_object),
     ("write 0 T1 vase Waxed the glaze", Problem.reference_taken),
     ("write 0 T1 bowl Cleaned the glaze", Problem.reference_taken),
     ("read 5 vase", Problem.no_such_node),
