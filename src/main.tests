@@ -130,6 +130,25 @@ test "an invisible word doesn't become a record's object" with scenarios {
   expect_refusal(input, "line 1: the object has only invisible characters")
 }
 
+test "a rare unseen character doesn't hide a treatment, or make two that look like one"
+    with scenarios {
+  (input, complaint) = each(
+    (
+      "write 4 T1 amphora\u{fff9} Waxed\nwait 5\nread 4 amphora\nwait 5\n",
+      "line 3: an object that's read and one that's written look the same, but their characters differ",
+    ),
+    (
+      "write 4 T1 amphora Waxed\nwrite 3 T1\u{2800} amphora Waxed\nwait 5\nread 4 amphora\nwait 5\n",
+      "line 2: this reference looks like an earlier one, but its characters differ",
+    ),
+    (
+      "write 4 T1 amphora Waxed \u{200b}\nwrite 4 T2 amphora \u{2800} \u{fffc}\nwait 5\n",
+      "line 2: the treatment has only invisible characters",
+    ),
+  )
+  expect_refusal(input, complaint)
+}
+
 test "a page break at the end of a line, and a name with something to see, are accepted"
     with scenarios {
   input = "\u{c}\n# Page two\u{2029}\n\u{c}write 4 T1 amphora Waxed\u{a0}twice \u{2028}\r\n"
