@@ -21,6 +21,8 @@
     started.
 11. No accepted script has U+000B, U+000C, U+0085, U+2028 or U+2029 between two words of a line.
 12. No accepted script has a reference, an object or a treatment with nothing to see.
+13. No accepted script has two references, or an object that's read and one that's written, that differ only
+    in unseen characters.
 
 ## Other rules
 - Two writes are the same treatment if the reference, the object and the words all match, whichever
@@ -31,8 +33,9 @@
   its own. The `status` table calls it confirmed once any of its coordinators has, or a finished read
   has listed it, whichever nodes are down.
 - A script is refused, before any of it is played, if it uses one reference for two different treatments.
-  It's also refused if two references differ only in invisible or unprintable characters, or in how an
+  It's also refused if two references differ only in unseen characters, which README.md lists, or in how an
   accent was typed. `T1` with a Cyrillic T is a different reference. Only the script reader checks this.
+- A name that has an unseen character, something to see and no lookalike is accepted as it's typed.
 - A script is refused, at the later line, if an object that's read and one that's written differ only in
   those ways. Two that are only written, or only read, may.
 - A `write` or a `read` is refused if its reference, its object or its whole treatment has nothing but unseen

@@ -29,6 +29,15 @@ U+000B, U+000C, U+0085, U+2028 or U+2029 between two words, since some editors w
 | `recover` | Every fault ends, and time passes until nothing is left to deliver and no read is open |
 | `status`, `disks` | Prints a table of the records, or of the nodes |
 
+A script is also refused if a reference, an object or a whole treatment has nothing but *unseen* characters and
+spaces, or if two references, or an object that's read and one that's written, differ only in unseen characters.
+Fonts differ, so those are a fixed list, by Unicode 17:
+- every control character, format character, default ignorable character and noncharacter
+- U+2800, U+FFFC and U+FFFD
+- U+10FE80 to U+10FEFF, which are for private use, but which this program prints as U+FFFD
+
+Any other character counts as seen, including any other for private use, even if your font draws nothing for it.
+
 ## How it works
 An object's name picks its owners from a ring of the nodes, and the other nodes are its fallbacks.
 The node that takes a record is its *coordinator*. It saves the record, sends it to the owners and
@@ -117,8 +126,8 @@ the printing.
 - That a line is refused if some editor would break it between two words (11). Every Unicode space is tried
   inside steps and comments, and at their ends.
 - That a script is refused if two of its references differ only in unseen characters, or in how an
-  accent was typed, or if an object that's read and one that's written do. A few rare characters get past
-  this check (see REVIEWS.md).
+  accent was typed, or if an object that's read and one that's written do (13). Every character is
+  checked against the list of unseen ones.
 - That a good script is accepted, and is read and played as written, and that a storm writes as many
   records as it's asked to.
 - The printed story, the tables of disks and of a history, and the `status` table's layout and its columns of nodes.

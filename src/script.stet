@@ -136,10 +136,19 @@ fn look_of(name: Str) -> Text {
 
 fn looks_blank(text: Str) -> Bool { text.chars.all(c => c.is_space() or is_unseen(c)) }
 
-// U+FFFD counts, since it's printed for any unsafe character.
+// Fonts differ, so this goes by one fixed rule. U+2800 is the blank Braille pattern, U+FFFC stands
+// for a picture in pasted text, and U+FFFD is printed for any unsafe character.
 fn is_unseen(c: Char) -> Bool {
-  unicode.is_default_ignorable(c) or c.is_unsafe_to_print() or c == '\u{fffd}'
+  if c is ' '..='~' { return false }  // Most names need no tables.
+  c.is_unsafe_to_print()
+    or unicode.is_default_ignorable(c)
+    or unicode.category(c) == :format
+    or is_noncharacter(c)
+    or c is '\u{2800}' | '\u{fffc}' | '\u{fffd}'
 }
+
+// Unicode sets aside one run of 32, and the last two code points of each plane.
+fn is_noncharacter(c: Char) -> Bool { c is '\u{fdd0}'..='\u{fdef}' or Int(c) % 0x10000 >= 0xfffe }
 
 fn parse_step(line: Str, layout: Layout) -> Step {
   var words = Words { left: unicode.words(line).reversed(), node_count: layout.node_count }
