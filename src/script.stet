@@ -67,6 +67,7 @@ pub fn parse(source: [u8], layout: Layout) -> List<Step> {
 
   text =
     (source.strip_prefix(byte_order_mark) else source).replace("\r\n", "\n").replace("\r", "\n")
+  may_hide_steps = has_doubtful_break(text)  // One search spares most scripts one for each line.
   var steps = List<Step>(), by_look = Map<Text, Record>(), number = 0
   var objects = Objects {}
   for bytes in text.split('\n') {
@@ -76,7 +77,10 @@ pub fn parse(source: [u8], layout: Layout) -> List<Step> {
 
     number += 1
     line = unicode.trim(bytes.utf8() else fail BadLine { number, problem: :not_utf8 })
-    if line.chars.any(may_break_line) { fail BadLine { number, problem: :doubtful_break } }
+    if may_hide_steps and has_doubtful_break(line) {
+      fail BadLine { number, problem: :doubtful_break }
+    }
+
     if line.is_empty() or line.starts_with("#") { continue }
     step = parse_step(line, layout) catch problem { fail BadLine { number, problem } }
     if step is :write(_, record) {
@@ -92,8 +96,10 @@ pub fn parse(source: [u8], layout: Layout) -> List<Step> {
   steps
 }
 
-// Editors disagree on whether these spaces end a line, so inside one they could hide a step.
-fn may_break_line(c: Char) -> Bool { c is '\u{b}' | '\u{c}' | '\u{85}' | '\u{2028}' | '\u{2029}' }
+// Editors disagree on whether these spaces end a line, so inside a line they could hide a step.
+fn has_doubtful_break(text: [u8]) -> Bool {
+  ["\u{b}", "\u{c}", "\u{85}", "\u{2028}", "\u{2029}"].any(space => text.contains(space))
+}
 
 // The names that the steps so far have given their objects, by how those names look.
 type Objects { written: Map<Text, Set<Text>> = Map(), read: Map<Text, Set<Text>> = Map() }
