@@ -219,6 +219,45 @@ fn expect_story(input: Str, stdout: Str, options: Str = "") {
   })
 }
 
+test "a coordinator goes on retrying while every message is lost" with scenarios {
+  input = "weather 100 0 1\nwrite 4 T1 amphora Waxed\nwait 45\n"
+  stdout = """
+        0  the network loses 100%, repeats 0% and takes up to 1 tick
+        0  node 4 reports T1 provisional (receipts from 0 of 3 owners)
+       45  messages: 9 sent, 0 repeated, 9 lost
+
+    """
+  expect_story(input, stdout)
+}
+
+test "a coordinator, a fallback and an open read all retry while every message is lost"
+    with scenarios {
+  input = """
+    crash 0
+    write 4 T1 amphora Waxed
+    wait 45
+    restart 0
+    weather 100 0 1
+    read 3 amphora
+    wait 40
+    """
+  stdout = """
+        0  node 0 crashes
+        0  node 4 reports T1 provisional (receipts from 0 of 3 owners)
+        1  owner 1 stores T1
+        1  owner 2 stores T1
+        2  node 4 reports T1 confirmed (receipts from 2 of 3 owners)
+       41  fallback 3 holds T1 for owner 0
+       45  node 0 restarts
+       45  the network loses 100%, repeats 0% and takes up to 1 tick
+       45  node 3 starts read 1 of amphora
+       85  node 3 has not finished read 1 of amphora
+       85  messages: 23 sent, 0 repeated, 17 lost
+
+    """
+  expect_story(input, stdout)
+}
+
 test "histories are listed in order, and may be empty" with scenarios {
   input = """
     write 3 T10 amphora Filled the rim
