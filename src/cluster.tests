@@ -96,6 +96,10 @@ type Auditor {
   hints: Set<(NodeId, Replica)> = Set(),
   listed: Set<Record> = Set(),
   open: Map<Read, Watched> = Map(),
+  next_retry: Int = 20,
+
+  // The copies that each coordinator has no receipt for, and whether it has let a retry go by.
+  unanswered: Map<(NodeId, Replica), Bool> = Map(),
 }
 
 type Watched {
@@ -111,7 +115,20 @@ fn Watched.history(self) -> Set<Record> {
 }
 
 fn Auditor.step(edit self, deadline: Int) -> Bool {
-  event = @cluster.step(deadline) else return false
+  sent_before = @cluster.network.traffic.sent
+  next = @cluster.step(deadline)
+
+  // A tick's retry comes after its messages, and is only skipped if there's nothing to send.
+  while @next_retry < @cluster.now or (next is none and @next_retry == @cluster.now) {
+    expect @count_retries() == 0
+  }
+
+  event = next else return false
+  if event is :retried {
+    expect @cluster.now == @next_retry
+    expect @cluster.network.traffic.sent - sent_before == @count_retries()
+  }
+
   if event is :delivered(envelope, reaction) {
     expect not @cluster.down.has(envelope.to)
 
@@ -125,13 +142,18 @@ fn Auditor.step(edit self, deadline: Int) -> Bool {
 
     if envelope.message is :stored(record) {
       @hints.swap_remove((envelope.to, Replica { record, owner: envelope.from }))
+      _ = @unanswered.swap_remove((envelope.to, Replica { record, owner: envelope.from }))
+    }
+
+    if envelope.message is :handed_over(replica) {
+      _ = @unanswered.swap_remove((envelope.to, replica))
     }
 
     if envelope.message is :answer(read, records) {
       expect Set.of(reaction.repairs) == @note_answer(read, envelope.from, records)
       for record in reaction.repairs {
         expect not @confirmed.has((envelope.to, record))
-        @written.add((envelope.to, record))
+        @note_taken(envelope.to, record)
         @open[read].repairs.push(record)
       }
     }
@@ -142,6 +164,36 @@ fn Auditor.step(edit self, deadline: Int) -> Bool {
 
   @check()
   true
+}
+
+fn Auditor.note_taken(edit self, coordinator: NodeId, record: Record) {
+  if not @written.add((coordinator, record)) { return }
+  for owner in @cluster.layout.owners(record.object) {
+    @unanswered[(coordinator, Replica { record, owner })] = false
+  }
+}
+
+// Moves past the next retry, and returns how many messages it has to send, whatever the weather.
+fn Auditor.count_retries(edit self) -> Int {
+  layout = @cluster.layout
+  var count = @hints.count(((fallback, _)) => not @cluster.down.has(fallback))
+  for (coordinator, replica) in @unanswered.keys() {
+    if @cluster.down.has(coordinator) { continue }
+    has_fallback = layout.fallbacks(replica.record.object).any(id => id != coordinator)
+    if @unanswered[(coordinator, replica)] {
+      count += if has_fallback { 2 } else { 1 }
+    }
+
+    @unanswered[(coordinator, replica)] = true
+  }
+
+  for _, watched in @open {
+    answered = watched.answers.size
+    if 2 * answered <= layout.owner_count { count += layout.owner_count - answered }
+  }
+
+  @next_retry += 20
+  count
 }
 
 // Returns the records that this answer shows to need repair.
@@ -234,7 +286,7 @@ fn Auditor.act(edit self, action: Action) {
     :write(coordinator, number) => {
       record = Record { ..cleaning, reference: "T{number % 4}", object: "vase-{number % 3}" }
       @cluster.write(coordinator % size, record) catch NodeIsDown {} { return }
-      @written.add((coordinator % size, record))
+      @note_taken(coordinator % size, record)
     }
     :read(reader, number) => {
       object = "vase-{number % 3}"
@@ -252,6 +304,9 @@ fn Auditor.act(edit self, action: Action) {
     :crash(id) => {
       @cluster.apply(:crash(id % size))
       @open.retain((_, watched) => watched.reader != id % size)
+      for key in @unanswered.keys() {
+        if key.0 == id % size { @unanswered[key] = false }
+      }
     }
     :restart(id) => @cluster.apply(:restart(id % size))
     :cut(a, b) => @cluster.apply(:cut(a % size, b % size))
@@ -337,6 +392,23 @@ test "every node writes and then reads at once, again and again, in bad weather"
   }
 
   auditor.end_faults_and_check()
+}
+
+test "a coordinator, a fallback and an open read retry every 20 ticks, in any weather" {
+  var auditor = Auditor { cluster: Cluster.new(five_nodes, 1) }
+  owners = five_nodes.owners("vase-0")
+  coordinator = five_nodes.fallbacks("vase-0")[0]
+  for owner in owners[1..] { auditor.act(:crash(owner)) }
+  auditor.act(:write(coordinator, 0))
+  auditor.act(:read(owners[0], 0))
+  while auditor.step(45) {}
+  expect auditor.hints.size == 2
+
+  loss = each(0, 1, 50, 99, 100)
+  weather = Weather { loss, repeat: each(0, 1, 100), max_delay: each(1, 2, 21, 65535) }
+  auditor.cluster.apply(:weather(weather))
+  while auditor.step(300) {}
+  expect auditor.hints.size == 2 and auditor.open.size == 1
 }
 
 test "a read outlasts any outage, and keeps the cluster from settling" {
