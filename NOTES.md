@@ -23,6 +23,7 @@
 12. No accepted script has a reference, an object or a treatment with nothing to see.
 13. No accepted script has two references, or an object that's read and one that's written, that differ only
     in unseen characters.
+14. Whatever the weather, every node that's up makes its usual retries every 20 ticks.
 
 ## Other rules
 - Two writes are the same treatment if the reference, the object and the words all match, whichever

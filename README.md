@@ -93,16 +93,18 @@ numbers are those of the rules in NOTES.md.
 - **Open reads (part of 9).** An owner answers each question with just the records of that object that it
   has stored. Until a majority has answered, each retry asks every owner that hasn't. A node keeps a read
   open until it finishes or the node's memory is wiped. If `recover` finishes, no read is open.
+- **Retries (14).** Whatever the weather, the clock passes no 20th tick until every node that's up has given
+  the network its retries: a coordinator's copies and requests to fallbacks, as in 6, a fallback's copies, and
+  an open read's questions to the owners that it's still waiting for.
 - **Nothing blank (12).** In a script that's accepted, every reference, object and treatment has a character
   that's neither a space nor unseen. Which characters are unseen is only tested.
 - **Faults.** A crash, a restart, a cut, a mend or a change of weather starts or ends no other fault, and
-  touches no disk. A crash wipes the node's memory, which ends its open reads. That nothing else wipes it
-  is only tested. Nothing is delivered to a node that's down, or over a link that's cut.
+  touches no disk. A crash wipes the node's memory, which ends its open reads, and none of the others changes
+  a node at all. Nothing is delivered to a node that's down, or over a link that's cut.
 
-Where a node is said to send, ask or answer, what's proved is that it makes the message. That retries really
-happen and messages really arrive is proved only as far as the promises about `wait 43` go: in calm weather,
-for copies sent to owners and for the owners' receipts. That nodes go on retrying while the weather is losing
-messages is neither proved nor tested.
+Where a node is said to send, ask or answer, what's proved is that it makes the message, and for a retry that
+the network is given it. That messages really arrive is proved only as far as the promises about `wait 43` go:
+in calm weather, for copies sent to owners and for the owners' receipts.
 
 The proofs take it that nodes don't lie and that disks don't fail, as the simulation does. They're about
 steps that finish, so they don't rule out a panic, an endless loop or running out of memory. They don't cover
@@ -113,12 +115,13 @@ the printing.
   their end, when delays are at most 90, with every disk audited after every event.
 - That every open read finishes once the outages end (9). The same generated faults test that it takes at
   most 42 ticks, and that a read finishes as soon as its repairs are confirmed.
-- That a node loses its open reads only in its own crash, and not in a restart or any other fault.
+- That a node loses no open read while time passes, or at a `write` or another `read`.
+- That a retry sends no more than it has to. The generated faults count the messages of every 20th tick.
 - That a read repairs no more than it has to, that only an owner's first answer counts, and the order of
   a history, of the questions, and of reads that end together.
 - That a read names each unconfirmed own treatment once, in order, as it starts.
-- The whole of a handoff, while a coordinator can't reach an owner: that its request is put on the
-  network, that it moves on from a silent fallback, and that the receipt gets back to it. Generated
+- The whole of a handoff, while a coordinator can't reach an owner: that its request gets to a
+  fallback, that it moves on from a silent fallback, and that the receipt gets back to it. Generated
   crashes and cuts test this on 6 nodes.
 - That each node is either an owner or a fallback of an object, and that objects are spread evenly.
 - That the network loses, delays and repeats as much as it's told to, and that a node that's down

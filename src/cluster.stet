@@ -6,7 +6,7 @@ import ./layout { Layout, NodeId }
 import ./message {
   Envelope, Read, Record, Replica, Testimony, clash, delivery, is_receipt, mentions, testifies,
 }
-import ./network { Network, Weather, has_same_faults, only_sent, only_set_link }
+import ./network { Network, Weather, has_same_faults, keeps_log, only_sent, only_set_link }
 import ./node { Node, Reaction, Status, has_majority, is_backed, keeps_everything }
 
 const retry_interval = 20  // ticks
@@ -129,6 +129,19 @@ pub type Cluster {
   // The clock never passes a retry or a message.
   claim @now <= @next_retry <= @now + retry_interval
   claim every packet in @network.in_flight() { @now <= packet.due }
+
+  // Retries fall on every 20th tick, and only `step` can move past one.
+  claim @next_retry % 20 == 0
+  claim every method except [step] { @next_retry == old @next_retry }
+
+  // Once a coordinator has let one go by, only an upset can make it wait for another.
+  claim every method except [apply] {
+    every id, was in old @nodes {
+      every replica in @nodes[id].disk.awaited {
+        if was.is_chasing(replica) { @nodes[id].is_chasing(replica) }
+      }
+    }
+  }
 
   // Left to itself, the cluster never puts a delivery off.
   claim every method except [write, apply] { keeps_schedule(old self, self) }
@@ -284,12 +297,13 @@ pub fn Cluster.apply(edit self, upset: Upset) {
     upset == :end_faults or @network.weather == old @network.weather
   }
 
-  // A crash loses the node's memory, and no upset touches a disk.
+  // A crash loses the node's memory. No upset touches a disk, and no other touches a node at all.
   claim if upset is :crash(id) {
     @nodes[id].reads.is_empty() and every replica: Replica { not @nodes[id].is_chasing(replica) }
   }
 
   claim every id, was in old @nodes { identical(@nodes[id].disk, was.disk) }
+  claim every id, was in old @nodes { upset == :crash(id) or identical(@nodes[id], was) }
 
   match upset {
     :crash(id) => {
@@ -327,6 +341,14 @@ pub fn Cluster.step(edit self, deadline: Int) -> Event? {
     not (@down.has(envelope.to) or @network.is_cut(envelope.from, envelope.to))
   }
 
+  // Whatever the weather, no retry is passed over unless no node has anything to send.
+  claim @next_retry == old @next_retry
+    or (every was in old @nodes {
+      was.disk.awaited.is_empty() and was.disk.hints.is_empty() and was.reads.is_empty()
+    })
+    or ((@now, @next_retry) == (old @next_retry, old @next_retry + 20)
+      and every id in 0..@nodes.size { has_sent_retries(old self, self, id) })
+
   // With nothing to do, any length of time passes in one step.
   claim if (old self).is_settled() { result is none }
 
@@ -347,8 +369,12 @@ pub fn Cluster.step(edit self, deadline: Int) -> Event? {
   for id in 0..@nodes.size {
     invariant only_retried(before, self)
     invariant every done in 0..id { has_retried(before, self, done) }
+    invariant every done in 0..id { has_sent_retries(before, self, done) }
+    invariant every other, node in @nodes { identical(node.reads, before.nodes[other].reads) }
 
     @retry(id)
+    prove every done in 0..id { has_sent_retries(before, self, done) }
+    prove has_sent_retries(before, self, id)
   }
 
   @next_retry += retry_interval
@@ -479,6 +505,8 @@ fn Cluster.react(edit self, envelope: Envelope) -> Reaction {
 fn Cluster.retry(edit self, id: NodeId) {
   require id < @nodes.size
   claim has_retried(old self, self, id) and only_retried(old self, self)
+  claim has_sent_retries(old self, self, id) and keeps_log(old @network, @network)
+  claim every other, node in @nodes { identical(node.reads, (old @nodes)[other].reads) }
 
   if not @down.has(id) { send_all(edit @network, @nodes[id].retry(), @now) }
 }
@@ -492,6 +520,9 @@ fn send_all(edit network: Network, envelopes: [Envelope], now: Int) {
   claim if network.is_calm() {
     every envelope in envelopes { network.arrives_by(envelope, now + 1) }
   }
+
+  claim keeps_log(old network, network)
+  claim every envelope in envelopes { network.was_sent(envelope, now) }
 
   for envelope in envelopes { network.send(envelope, now) }
 }

@@ -23,6 +23,7 @@ pub type Network {
   cuts: Set<(NodeId, NodeId)> = Set(),
   packets: Heap<Packet> = Heap(),
   pub readonly traffic: Traffic = Traffic {},
+  log: ProofOnly<List<(Envelope, Int)>> = proof_only([]),  // all that was ever sent, and when
 }
   claim is_heap(@packets.items(), arrives_first)
 
@@ -34,6 +35,19 @@ pub spec fn Network.carries(self, envelope: Envelope) -> Bool {
 
 pub spec fn Network.arrives_by(self, envelope: Envelope, tick: Int) -> Bool {
   any packet in @in_flight() { packet.envelope == envelope and packet.due <= tick }
+}
+
+// Says that the network was given this message at this tick, whatever became of it.
+pub spec fn Network.was_sent(self, envelope: Envelope, tick: Int) -> Bool {
+  @log.has((envelope, tick))
+}
+
+pub spec fn keeps_log(earlier: Network, later: Network) -> Bool {
+  every envelope: Envelope {
+    every tick: Int {
+      if earlier.was_sent(envelope, tick) { later.was_sent(envelope, tick) }
+    }
+  }
 }
 
 // Says that nothing is lost or delayed on the way, though it may be repeated.
@@ -93,7 +107,9 @@ pub fn Network.send(edit self, envelope: Envelope, now: Int) {
 
   claim only_sent(old self, self, now)
   claim if @is_calm() { @arrives_by(envelope, now + 1) }
+  claim @was_sent(envelope, now) and keeps_log(old self, self)
 
+  @log = proof_only(@log + [(envelope, now)])
   @traffic.sent += 1
 
   // What a node sends to itself never leaves it, so the weather doesn't apply.

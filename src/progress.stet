@@ -146,6 +146,38 @@ spec fn has_retried(earlier: Cluster, later: Cluster, id: NodeId) -> Bool {
       })
 }
 
+// Says that a node that's up has just given the network all of its retries, whatever the weather:
+// as a coordinator, as a fallback and for its open reads.
+spec fn has_sent_retries(earlier: Cluster, later: Cluster, id: NodeId) -> Bool {
+  opaque
+  was = earlier.nodes[id]
+  earlier.down.has(id)
+    or ((every replica in was.disk.awaited {
+      later.nodes[id].is_chasing(replica)
+        and (not was.is_chasing(replica)
+          or (later.network.was_sent(delivery(id, replica), later.now)
+            and later.has_asked_a_fallback(id, replica)))
+    })
+      and (every replica, _ in was.disk.hints {
+        later.network.was_sent(delivery(id, replica), later.now)
+      })
+      and every read: Read {
+        every owner: NodeId {
+          if was.reads.waits_for(read, owner, earlier.layout) {
+            later.network.was_sent(Envelope { from: id, to: owner, message: :ask(read) }, later.now)
+          }
+        }
+      })
+}
+
+// Says that a coordinator has just asked a fallback to hold a copy, if there's any but itself.
+spec fn Cluster.has_asked_a_fallback(self, id: NodeId, replica: Replica) -> Bool {
+  fallbacks = @layout.fallbacks(replica.record.object)
+  (every fallback in fallbacks { fallback == id }) or any to in fallbacks {
+    to != id and @network.was_sent(Envelope { from: id, to, message: :hold(replica) }, @now)
+  }
+}
+
 // Says that nodes have sent messages and begun to chase owners, and that nothing else has changed.
 spec fn only_retried(earlier: Cluster, later: Cluster) -> Bool {
   (later.layout, later.now, later.next_retry) == (earlier.layout, earlier.now, earlier.next_retry)
