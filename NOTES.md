@@ -1,9 +1,7 @@
 # Notes
 
 ## Open questions about the spec
-- **Should a read wait for an own treatment that no answer has?** Here it does. Listing it at once would
-  break rule 8, and then rule 7, so the read repairs it like any other record that an answer lacks: it
-  prints a `repairs` line, and finishes once the node has confirmed it.
+None.
 
 ## Rules that must always hold
 1. I'm told that my record is confirmed only once a majority of its distinct owners has stored it.
@@ -78,6 +76,7 @@
 - A record of the history, own or not, needs repair if one of those answers lacks it and the node hasn't
   itself confirmed it. The node becomes its coordinator, if it isn't already, as on a `write`, but prints
   no provisional line.
+- So a read waits for an own treatment that no answer has, and prints a `repairs` line for it.
 - A read finishes as soon as the node has confirmed all of those. Reads that finish together go by number.
 - A history goes by reference, character by character, a prefix first. Runs of the digits 0 to 9, of any
   length, compare as numbers. Ties, such as T02 and T2, go as in `status`.
