@@ -477,6 +477,7 @@ fn Cluster.react(edit self, envelope: Envelope) -> Reaction {
   }
 
   prove every history in reaction.finished { shows_own(@starts, envelope.to, history) } by {
+    // A right history has the own treatments that the read didn't bring along.
     follows_from_marks(@nodes, @starts, @layout, envelope.to, history)
   }
 
