@@ -325,6 +325,7 @@ test "the rules hold through any faults, and everything is confirmed once they e
   seed: Int,
   actions: List<(Action, Ticks?)>,
 ) {
+  set_time_limit(120s)
   layout = Layout { node_count: owners + 1 + others, owner_count: owners + 1 }
   var auditor = Auditor { cluster: Cluster.new(layout, seed) }
   for (action, pause) in actions {
