@@ -5,10 +5,10 @@ import ./network { Percent }
 const five_nodes = Layout { node_count: 5, owner_count: 3 }
 const cleaning = Record { reference: "T1", object: "a", treatment: "Cleaned the glaze" }
 
-fn Cluster.wait(edit self, ticks: Int) {
-  deadline = @now + ticks
-  while @step(deadline) is not none {}
-  expect @now == deadline
+pub fn pass_time(edit cluster: Cluster, ticks: Int) {
+  deadline = cluster.now + ticks
+  while cluster.step(deadline) is not none {}
+  expect cluster.now == deadline
 }
 
 fn Cluster.holders(self, record: Record) -> List<NodeId> {
@@ -24,14 +24,14 @@ fn written_after(upsets: [Upset]) -> Cluster {
   var cluster = Cluster.new(five_nodes, 1)
   for upset in upsets { cluster.apply(upset) }
   cluster.write(4, cleaning)
-  cluster.wait(100)
+  pass_time(edit cluster, 100)
   cluster
 }
 
 test "with no faults, a record is confirmed in one round trip, and needs no fallback" {
   var cluster = Cluster.new(five_nodes, 1)
   cluster.write(each(0..5), cleaning)
-  cluster.wait(2)
+  pass_time(edit cluster, 2)
   expect cluster.nodes.count(node => node.status(cleaning) == :confirmed) == 1
   expect cluster.is_settled() and cluster.holders(cleaning) == [0, 1, 2]
   expect cluster.network.traffic.sent == 6
@@ -41,22 +41,22 @@ test "a node that's down takes no record" { expect written_after([:crash(4)]) fa
 
 test "a record stays provisional while most of its copies are on a fallback" {
   var cluster = written_after([:crash(1), :crash(2)])
-  cluster.wait(10_000)
+  pass_time(edit cluster, 10_000)
   expect cluster.status(4, cleaning) == :provisional and cluster.hinted_owners(3) == [1, 2]
   cluster.apply(:restart(2))
-  cluster.wait(25)
+  pass_time(edit cluster, 25)
   expect cluster.status(4, cleaning) == :confirmed and cluster.hinted_owners(3) == [1]
 }
 
 test "a fallback that has crashed still delivers, with the coordinator gone" {
   var cluster = written_after([:crash(1)])
   for id in [3, 4] { cluster.apply(:crash(id)) }
-  cluster.wait(1)  // Their last retries are still in flight, and would reach the owner.
+  pass_time(edit cluster, 1)  // Their last retries are still in flight, and would reach the owner.
   cluster.apply(:restart(1))
-  cluster.wait(1000)
+  pass_time(edit cluster, 1000)
   expect cluster.holders(cleaning) == [0, 2] and cluster.hinted_owners(3) == [1]
   cluster.apply(:restart(3))
-  cluster.wait(25)
+  pass_time(edit cluster, 25)
   expect cluster.holders(cleaning) == [0, 1, 2] and cluster.hinted_owners(3).is_empty()
 }
 
@@ -70,9 +70,9 @@ test "a record that's lost just after a retry takes all of the 42 ticks" {
   cluster.apply(:weather(Weather { loss: 100 }))
   cluster.write(4, cleaning)
   cluster.apply(:end_faults)
-  cluster.wait(41)
+  pass_time(edit cluster, 41)
   expect cluster.status(4, cleaning) == :provisional
-  cluster.wait(1)
+  pass_time(edit cluster, 1)
   expect cluster.status(4, cleaning) == :confirmed
 }
 
@@ -80,7 +80,7 @@ test "retries fall on every 20th tick, however long the cluster was idle" {
   idle = each(0, 1, 19, 20, 21, 999, 1000)
   var cluster = Cluster.new(five_nodes, 1)
   cluster.apply(:weather(Weather { loss: 100 }))
-  cluster.wait(idle)
+  pass_time(edit cluster, idle)
   cluster.write(4, cleaning)
   expect cluster.step(idle + 100) is some(:retried)
   expect cluster.now % 20 == 0 and idle < cluster.now <= idle + 20
@@ -416,10 +416,10 @@ test "a read outlasts any outage, and keeps the cluster from settling" {
   var cluster = Cluster.new(five_nodes, 1)
   for id in [0, 1] { cluster.apply(:crash(id)) }
   cluster.start_read(4, "a")
-  cluster.wait(10_010)
+  pass_time(edit cluster, 10_010)
   expect not cluster.is_settled() and cluster.nodes[4].reads.open().size == 1
   cluster.apply(:restart(1))
-  cluster.wait(12)
+  pass_time(edit cluster, 12)
   expect cluster.is_settled() and cluster.nodes[4].reads.open().is_empty()
 }
 
@@ -445,7 +445,9 @@ test "whatever stays down or cut, a copy gets to its owner or waits on a fallbac
   for id in down { cluster.apply(:crash(id)) }
   for (a, b) in cuts { cluster.apply(:cut(a, b)) }
   cluster.write(coordinator, record)
-  cluster.wait(200)  // long enough to ask every fallback in turn, and to hear back from the last
+
+  // long enough to ask every fallback in turn, and to hear back from the last
+  pass_time(edit cluster, 200)
 
   helpers = layout.fallbacks(record.object)
     .filter(id => id != coordinator and reaches(coordinator, id, down, cuts))

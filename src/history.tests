@@ -38,7 +38,9 @@ test "numbers of any length go by value, a prefix goes first, and ties go as in 
   expect ordered(expected.reversed()) == expected
 }
 
-// The ticket's words, for numbers that fit an Int. It's negative if a goes first, and 0 for a tie.
+// Says a history's order another way, to check `natural_key`: character by character, a prefix
+// first, and runs of digits as numbers, which here have to fit an Int. It's negative if a goes
+// first, and 0 for a tie.
 fn compare(a: [Char], b: [Char]) -> Int {
   if a.is_empty() or b.is_empty() { return a.size - b.size }
   (x, after_x) = leading_number(a)

@@ -3,6 +3,21 @@ import server/scenarios { CommandResult, run_command, write_file }
 
 fn with_tool(scene: fn()) { scenarios.run(main, autostart: false, scene) }
 
+// Plays a script from standard input, and expects this output and no other.
+fn expect_story(input: Str, stdout: Str, options: Str = "") {
+  with_tool(() => {
+    expect run_command("run - {options}", input: input) == CommandResult { stdout }
+  })
+}
+
+// Expects a script to be refused with this complaint, and none of it to be played.
+fn expect_refusal(input: Str, complaint: Str) {
+  stderr = "handoff: {complaint}\n"
+  with_tool(() => {
+    expect run_command("run -", input: input) == CommandResult { exit_code: 1, stderr }
+  })
+}
+
 test "place names an object's owners and fallbacks" with scenarios {
   with_tool(() => {
     expect run_command("place a")
@@ -52,9 +67,7 @@ test "a trace shows each message, and a node that's down takes no record" with s
         2  messages: 2 sent, 0 repeated, 0 lost
 
     """
-  with_tool(() => {
-    expect run_command("run - --trace --owners 1", input: input) == CommandResult { stdout }
-  })
+  expect_story(input, stdout, options: "--trace --owners 1")
 }
 
 test "a trace follows a copy through a fallback" with scenarios {
@@ -76,9 +89,7 @@ test "a trace follows a copy through a fallback" with scenarios {
        64  messages: 10 sent, 0 repeated, 3 lost
 
     """
-  with_tool(() => {
-    expect run_command("run - --trace --owners 1", input: input) == CommandResult { stdout }
-  })
+  expect_story(input, stdout, options: "--trace --owners 1")
 }
 
 test "a conservator who writes again hears \"confirmed\" again, even after crashes" with scenarios {
@@ -103,17 +114,8 @@ test "a script can't put control characters on the terminal" with scenarios {
 
 test "a reference pasted with an invisible mark doesn't list its treatment twice" with scenarios {
   input = "write 0 T1 a Waxed\nwrite 1 T1\u{200e} a Waxed\nrecover\nstatus\n"
-  stderr = "handoff: line 2: this reference looks like an earlier one, but its characters differ\n"
-  with_tool(() => {
-    expect run_command("run -", input: input) == CommandResult { exit_code: 1, stderr }
-  })
-}
-
-fn expect_refusal(input: Str, complaint: Str) {
-  stderr = "handoff: {complaint}\n"
-  with_tool(() => {
-    expect run_command("run -", input: input) == CommandResult { exit_code: 1, stderr }
-  })
+  complaint = "line 2: this reference looks like an earlier one, but its characters differ"
+  expect_refusal(input, complaint)
 }
 
 test "a step doesn't vanish into the treatment or the comment before it" with scenarios {
@@ -141,12 +143,13 @@ test "a rare unseen character doesn't hide a treatment, or make two that look li
       "write 4 T1 amphora Waxed\nwrite 3 T1\u{2800} amphora Waxed\nwait 5\nread 4 amphora\nwait 5\n",
       "line 2: this reference looks like an earlier one, but its characters differ",
     ),
-    (
-      "write 4 T1 amphora Waxed \u{200b}\nwrite 4 T2 amphora \u{2800} \u{fffc}\nwait 5\n",
-      "line 2: the treatment has only invisible characters",
-    ),
   )
   expect_refusal(input, complaint)
+}
+
+test "a treatment may have an unseen word, but is refused if it has nothing else" with scenarios {
+  input = "write 4 T1 amphora Waxed \u{200b}\nwrite 4 T2 amphora \u{2800} \u{fffc}\nwait 5\n"
+  expect_refusal(input, "line 2: the treatment has only invisible characters")
 }
 
 test "a page break at the end of a line, and a name with something to see, are accepted"
@@ -175,10 +178,12 @@ test "a page break at the end of a line, and a name with something to see, are a
   expect_story(input, stdout)
 }
 
-test "nothing is played if the script is wrong or missing" with scenarios {
+test "nothing is played if a later line is wrong" with scenarios {
+  expect_refusal("crash 0\ncut 1 1", "line 2: a link needs two different nodes")
+}
+
+test "a script that's missing is named" with scenarios {
   with_tool(() => {
-    stderr = "handoff: line 2: a link needs two different nodes\n"
-    expect run_command("run -", input: "crash 0\ncut 1 1") == CommandResult { exit_code: 1, stderr }
     expect run_command("run x")
       == CommandResult { exit_code: 2, stderr: "handoff: \"x\": no such file or folder\n" }
   })
@@ -210,12 +215,6 @@ test "a script's weather acts on its messages, as the seed decides" with scenari
     first = run_command("run - --seed 7", input: delays)
     expect run_command("run - --seed 7", input: delays) == first
     expect run_command("run - --seed 8", input: delays) != first
-  })
-}
-
-fn expect_story(input: Str, stdout: Str, options: Str = "") {
-  with_tool(() => {
-    expect run_command("run -{options}", input: input) == CommandResult { stdout }
   })
 }
 
@@ -365,7 +364,7 @@ test "a read repairs a record that its crashed coordinator left on one owner" wi
         7  messages: 16 sent, 0 repeated, 2 lost
 
     """
-  expect_story(input, stdout, " --trace")
+  expect_story(input, stdout, options: "--trace")
 }
 
 test "a read doesn't count fallbacks, and a node that's down starts none" with scenarios {
@@ -503,7 +502,7 @@ test "a repeated answer counts once, and recover lets a read finish" with scenar
        22  messages: 20 sent, 8 repeated, 4 lost
 
     """
-  expect_story(input, stdout, " --owners 4")
+  expect_story(input, stdout, options: "--owners 4")
 }
 
 test "a repair goes through a fallback" with scenarios {
@@ -563,10 +562,8 @@ test "a repair goes through a fallback" with scenarios {
 
 test "a read of a lookalike object is refused, and shows no empty history" with scenarios {
   input = "write 0 T1 \u{e9}tui Waxed\nwait 5\nread 4 e\u{301}tui\nwait 5\n"
-  stderr = "handoff: line 3: an object that's read and one that's written look the same, but their characters differ\n"
-  with_tool(() => {
-    expect run_command("run -", input: input) == CommandResult { exit_code: 1, stderr }
-  })
+  complaint = "line 3: an object that's read and one that's written look the same, but their characters differ"
+  expect_refusal(input, complaint)
 }
 
 test "open reads are named by number, at a crash and when the script ends" with scenarios {
@@ -689,7 +686,7 @@ test "a read includes its node's own treatment, and its messages are as ever" wi
         5  messages: 12 sent, 0 repeated, 0 lost
 
     """
-  expect_story(input, stdout, " --trace")
+  expect_story(input, stdout, options: "--trace")
 }
 
 test "a read doesn't name what its node has confirmed, another object's, or another node's"

@@ -1,14 +1,10 @@
+import ./cluster { pass_time }
 import ./layout { Layout }
 import ./script
 
 // The object "a" is owned by nodes 0, 1 and 2, and its fallbacks are 3 and 4.
 const five_nodes = Layout { node_count: 5, owner_count: 3 }
 const waxing = Record { reference: "T1", object: "a", treatment: "Waxed" }
-
-fn pass_time(edit cluster: Cluster, ticks: Int) {
-  deadline = cluster.now + ticks
-  while cluster.step(deadline) is not none {}
-}
 
 // Returns the rows below the heading, with one space between their words.
 fn rows_of(table: Str) -> List<Text> { table.lines()[1..].map(row => row.words().list().join(" ")) }
