@@ -1,17 +1,18 @@
-// These tests run the real main on a simulated machine.
+// These tests run the real main on a simulated machine, and try its commands and options. Those in
+// end_to_end/ use the same helpers to play scripts.
 import server/scenarios { CommandResult, run_command, write_file }
 
-fn with_tool(scene: fn()) { scenarios.run(main, autostart: false, scene) }
+pub fn with_tool(scene: fn()) { scenarios.run(main, autostart: false, scene) }
 
 // Plays a script from standard input, and expects this output and no other.
-fn expect_story(input: Str, stdout: Str, options: Str = "") {
+pub fn expect_story(input: Str, stdout: Str, options: Str = "") {
   with_tool(() => {
     expect run_command("run - {options}", input: input) == CommandResult { stdout }
   })
 }
 
 // Expects a script to be refused with this complaint, and none of it to be played.
-fn expect_refusal(input: Str, complaint: Str) {
+pub fn expect_refusal(input: Str, complaint: Str) {
   stderr = "handoff: {complaint}\n"
   with_tool(() => {
     expect run_command("run -", input: input) == CommandResult { exit_code: 1, stderr }
@@ -110,76 +111,6 @@ test "a script can't put control characters on the terminal" with scenarios {
     played = run_command("run -", input: "write 0 T\u{1b}1 a\u{1b} b\u{1b}\nrecover\nstatus\ndisks")
     expect played.stdout.contains("confirmed") and not played.stdout.contains("\u{1b}")
   })
-}
-
-test "a reference pasted with an invisible mark doesn't list its treatment twice" with scenarios {
-  input = "write 0 T1 a Waxed\nwrite 1 T1\u{200e} a Waxed\nrecover\nstatus\n"
-  complaint = "line 2: this reference looks like an earlier one, but its characters differ"
-  expect_refusal(input, complaint)
-}
-
-test "a step doesn't vanish into the treatment or the comment before it" with scenarios {
-  (input, number) = each(
-    ("write 4 T1 amphora Waxed\u{2028}write 4 T2 amphora Glued\nwait 5\nstatus\n", 1),
-    ("wait 1\u{2028}\n# note\u{85}write 4 T2 amphora Glued\nwait 5\nstatus\n", 2),
-  )
-  problem = "some editors would break this line, at a U+000B, U+000C, U+0085, U+2028 or U+2029"
-  expect_refusal(input, "line {number}: {problem}")
-}
-
-test "an invisible word doesn't become a record's object" with scenarios {
-  input = "write 4 T1 \u{200b} amphora Waxed\nwait 5\nread 4 amphora\nwait 5\n"
-  expect_refusal(input, "line 1: the object has only invisible characters")
-}
-
-test "a rare unseen character doesn't hide a treatment, or make two that look like one"
-    with scenarios {
-  (input, complaint) = each(
-    (
-      "write 4 T1 amphora\u{fff9} Waxed\nwait 5\nread 4 amphora\nwait 5\n",
-      "line 3: an object that's read and one that's written look the same, but their characters differ",
-    ),
-    (
-      "write 4 T1 amphora Waxed\nwrite 3 T1\u{2800} amphora Waxed\nwait 5\nread 4 amphora\nwait 5\n",
-      "line 2: this reference looks like an earlier one, but its characters differ",
-    ),
-  )
-  expect_refusal(input, complaint)
-}
-
-test "a treatment may have an unseen word, but is refused if it has nothing else" with scenarios {
-  input = "write 4 T1 amphora Waxed \u{200b}\nwrite 4 T2 amphora \u{2800} \u{fffc}\nwait 5\n"
-  expect_refusal(input, "line 2: the treatment has only invisible characters")
-}
-
-test "a page break at the end of a line, and a name with something to see, are accepted"
-    with scenarios {
-  input = "\u{c}\n# Page two\u{2029}\n\u{c}write 4 T1 amphora Waxed\u{a0}twice \u{2028}\r\n"
-    + "write 4 T1\u{e000} amphora Glued\u{85}\nwrite 4 T2\u{fff9} codex Rebound\u{b}\nwait 5\n"
-  stdout = """
-        0  node 4 reports T1 provisional (receipts from 0 of 3 owners)
-        0  node 4 reports T1\u{e000} provisional (receipts from 0 of 3 owners)
-        0  node 4 reports T2\u{fff9} provisional (receipts from 0 of 3 owners)
-        1  owner 0 stores T1
-        1  owner 1 stores T1
-        1  owner 2 stores T1
-        1  owner 0 stores T1\u{e000}
-        1  owner 1 stores T1\u{e000}
-        1  owner 2 stores T1\u{e000}
-        1  owner 1 stores T2\u{fff9}
-        1  owner 2 stores T2\u{fff9}
-        1  owner 3 stores T2\u{fff9}
-        2  node 4 reports T1 confirmed (receipts from 2 of 3 owners)
-        2  node 4 reports T1\u{e000} confirmed (receipts from 2 of 3 owners)
-        2  node 4 reports T2\u{fff9} confirmed (receipts from 2 of 3 owners)
-        5  messages: 18 sent, 0 repeated, 0 lost
-
-    """
-  expect_story(input, stdout)
-}
-
-test "nothing is played if a later line is wrong" with scenarios {
-  expect_refusal("crash 0\ncut 1 1", "line 2: a link needs two different nodes")
 }
 
 test "a script that's missing is named" with scenarios {
@@ -558,12 +489,6 @@ test "a repair goes through a fallback" with scenarios {
 
     """
   expect_story(input, stdout)
-}
-
-test "a read of a lookalike object is refused, and shows no empty history" with scenarios {
-  input = "write 0 T1 \u{e9}tui Waxed\nwait 5\nread 4 e\u{301}tui\nwait 5\n"
-  complaint = "line 3: an object that's read and one that's written look the same, but their characters differ"
-  expect_refusal(input, complaint)
 }
 
 test "open reads are named by number, at a crash and when the script ends" with scenarios {
