@@ -390,3 +390,34 @@ test "a read can't put control characters on the terminal" with scenarios {
     expect played.stdout.contains("(1 treatment)") and not played.stdout.contains("\u{1b}")
   })
 }
+
+test "an object is one word, and is compared exactly" with scenarios {
+  input = """
+    write 4 T1 Greek vase Waxed
+    wait 5
+    read 3 vase
+    read 3 greek
+    read 3 Greek
+    wait 5
+    """
+  stdout = """
+        0  node 4 reports T1 provisional (receipts from 0 of 3 owners)
+        1  owner 1 stores T1
+        1  owner 2 stores T1
+        1  owner 3 stores T1
+        2  node 4 reports T1 confirmed (receipts from 2 of 3 owners)
+        5  node 3 starts read 1 of vase
+        5  node 3 starts read 2 of greek
+        5  node 3 starts read 3 of Greek
+        7  node 3 finishes read 1 of vase (0 treatments)
+        7  node 3 finishes read 2 of greek (0 treatments)
+        7  node 3 finishes read 3 of Greek (1 treatment)
+
+    reference  treatment
+    T1         vase Waxed
+
+       10  messages: 24 sent, 0 repeated, 0 lost
+
+    """
+  expect_story(input, stdout)
+}

@@ -6,6 +6,15 @@ test "nothing is played if a later line is wrong" with scenarios {
   expect_refusal("crash 0\ncut 1 1", "line 2: a link needs two different nodes")
 }
 
+test "a reference may be used again only for the same treatment" with scenarios {
+  input = """
+    write 4 T1 amphora Waxed twice
+    write 3 T1 amphora Waxed   twice
+    write 4 T1 amphora Glued
+    """
+  expect_refusal(input, "line 3: an earlier line uses this reference for a different treatment")
+}
+
 test "a step doesn't vanish into the treatment or the comment before it" with scenarios {
   (input, number) = each(
     ("write 4 T1 amphora Waxed\u{2028}write 4 T2 amphora Glued\nwait 5\nstatus\n", 1),

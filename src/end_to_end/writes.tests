@@ -100,3 +100,63 @@ test "a coordinator, a fallback and an open read all retry while every message i
     """
   expect_story(input, stdout)
 }
+
+test "a coordinator moves on from a fallback that's down" with scenarios {
+  input = """
+    crash 2
+    crash 3
+    crash 4
+    write 1 T1 amphora Waxed
+    wait 65
+    status
+    """
+  stdout = """
+        0  node 2 crashes
+        0  node 3 crashes
+        0  node 4 crashes
+        0  node 1 reports T1 provisional (receipts from 0 of 3 owners)
+        1  owner 1 stores T1
+       61  fallback 5 holds T1 for owner 3
+       61  fallback 5 holds T1 for owner 2
+
+    reference  object   status       owners   stored on  on fallbacks      treatment
+    T1         amphora  provisional  1, 2, 3  1          5 for 2, 5 for 3  Waxed
+
+       65  messages: 14 sent, 0 repeated, 8 lost
+
+    """
+  expect_story(input, stdout, options: "--nodes 6")
+}
+
+test "a cluster with no fallbacks confirms a record by retrying its owners" with scenarios {
+  input = """
+    crash 1
+    crash 2
+    write 0 T1 amphora Waxed
+    wait 65
+    status
+    restart 1
+    wait 20
+    status
+    """
+  stdout = """
+        0  node 1 crashes
+        0  node 2 crashes
+        0  node 0 reports T1 provisional (receipts from 0 of 3 owners)
+        1  owner 0 stores T1
+
+    reference  object   status       owners   stored on  on fallbacks  treatment
+    T1         amphora  provisional  1, 2, 0  0          -             Waxed
+
+       65  node 1 restarts
+       81  owner 1 stores T1
+       82  node 0 reports T1 confirmed (receipts from 2 of 3 owners)
+
+    reference  object   status     owners   stored on  on fallbacks  treatment
+    T1         amphora  confirmed  1, 2, 0  1, 0       -             Waxed
+
+       85  messages: 11 sent, 0 repeated, 7 lost
+
+    """
+  expect_story(input, stdout, options: "--nodes 3")
+}
