@@ -114,77 +114,48 @@ fn Watched.history(self) -> Set<Record> {
   @own.union(Set.of(@answers.values().flat_map(answer => answer)))
 }
 
+// Runs the next event and audits it, or returns false if there's none by the deadline.
 fn Auditor.step(edit self, deadline: Int) -> Bool {
   sent_before = @cluster.network.traffic.sent
   next = @cluster.step(deadline)
-
-  // A tick's retry comes after its messages, and is only skipped if there's nothing to send.
-  while @next_retry < @cluster.now or (next is none and @next_retry == @cluster.now) {
-    expect @count_retries() == 0
-  }
+  @audit_retries(next, sent: @cluster.network.traffic.sent - sent_before)
 
   event = next else return false
-  if event is :retried {
-    expect @cluster.now == @next_retry
-    expect @cluster.network.traffic.sent - sent_before == @count_retries()
-  }
-
   if event is :delivered(envelope, reaction) {
     expect not @cluster.down.has(envelope.to)
-
-    // Nothing is announced twice.
-    if reaction.stored is some(record) {
-      expect @stored.add(Replica { record, owner: envelope.to })
-    }
-
-    if reaction.confirmed is some(record) { expect @confirmed.add((envelope.to, record)) }
-    if reaction.holding is some(replica) { expect @hints.add((envelope.to, replica)) }
-
-    if envelope.message is :stored(record) {
-      @hints.swap_remove((envelope.to, Replica { record, owner: envelope.from }))
-      _ = @unanswered.swap_remove((envelope.to, Replica { record, owner: envelope.from }))
-    }
-
-    if envelope.message is :handed_over(replica) {
-      _ = @unanswered.swap_remove((envelope.to, replica))
-    }
-
-    if envelope.message is :answer(read, records) {
-      expect Set.of(reaction.repairs) == @note_answer(read, envelope.from, records)
-      for record in reaction.repairs {
-        expect not @confirmed.has((envelope.to, record))
-        @note_taken(envelope.to, record)
-        @open[read].repairs.push(record)
-      }
-    }
-
-    expect reaction.finished.map(history => history.read.number).is_sorted()
-    for history in reaction.finished { @check_history(envelope.to, history) }
+    @audit_storing(envelope, reaction)
+    @audit_receipts(envelope, reaction)
+    @audit_hints(envelope, reaction)
+    @audit_repairs(envelope, reaction)
+    @audit_histories(envelope.to, reaction.finished)
   }
 
   @check()
   true
 }
 
-fn Auditor.note_taken(edit self, coordinator: NodeId, record: Record) {
-  if not @written.add((coordinator, record)) { return }
-  for owner in @cluster.layout.owners(record.object) {
-    @unanswered[(coordinator, Replica { record, owner })] = false
+fn Auditor.audit_retries(edit self, event: Event?, sent: Int) {
+  // A tick's retry comes after its messages, and is only skipped if there's nothing to send.
+  while @next_retry < @cluster.now or (event is none and @next_retry == @cluster.now) {
+    expect @retry_message_count() == 0
+    @pass_retry()
+  }
+
+  if event is some(:retried) {
+    expect @cluster.now == @next_retry
+    expect sent == @retry_message_count()
+    @pass_retry()
   }
 }
 
-// Moves past the next retry, and returns how many messages it has to send, whatever the weather.
-fn Auditor.count_retries(edit self) -> Int {
+// Returns how many messages the next retry has to send, whatever the weather.
+fn Auditor.retry_message_count(self) -> Int {
   layout = @cluster.layout
   var count = @hints.count(((fallback, _)) => not @cluster.down.has(fallback))
-  for (coordinator, replica) in @unanswered.keys() {
-    if @cluster.down.has(coordinator) { continue }
+  for (coordinator, replica), has_waited in @unanswered {
+    if @cluster.down.has(coordinator) or not has_waited { continue }
     has_fallback = layout.fallbacks(replica.record.object).any(id => id != coordinator)
-    if @unanswered[(coordinator, replica)] {
-      count += if has_fallback { 2 } else { 1 }
-    }
-
-    @unanswered[(coordinator, replica)] = true
+    count += if has_fallback { 2 } else { 1 }
   }
 
   for _, watched in @open {
@@ -192,8 +163,49 @@ fn Auditor.count_retries(edit self) -> Int {
     if 2 * answered <= layout.owner_count { count += layout.owner_count - answered }
   }
 
-  @next_retry += 20
   count
+}
+
+fn Auditor.pass_retry(edit self) {
+  for (coordinator, replica) in @unanswered.keys() {
+    if not @cluster.down.has(coordinator) { @unanswered[(coordinator, replica)] = true }
+  }
+
+  @next_retry += 20
+}
+
+// Here and below, each `add` has to find something new, since nothing is announced twice.
+fn Auditor.audit_storing(edit self, envelope: Envelope, reaction: Reaction) {
+  if reaction.stored is some(record) { expect @stored.add(Replica { record, owner: envelope.to }) }
+}
+
+fn Auditor.audit_receipts(edit self, envelope: Envelope, reaction: Reaction) {
+  if reaction.confirmed is some(record) { expect @confirmed.add((envelope.to, record)) }
+  if envelope.message is :stored(record) {
+    _ = @unanswered.swap_remove((envelope.to, Replica { record, owner: envelope.from }))
+  }
+
+  if envelope.message is :handed_over(replica) {
+    _ = @unanswered.swap_remove((envelope.to, replica))
+  }
+}
+
+fn Auditor.audit_hints(edit self, envelope: Envelope, reaction: Reaction) {
+  if reaction.holding is some(replica) { expect @hints.add((envelope.to, replica)) }
+  if envelope.message is :stored(record) {
+    @hints.swap_remove((envelope.to, Replica { record, owner: envelope.from }))
+  }
+}
+
+fn Auditor.audit_repairs(edit self, envelope: Envelope, reaction: Reaction) {
+  :answer(read, records) = envelope.message else return
+  needed = @note_answer(read, envelope.from, records)
+  expect Set.of(reaction.repairs) == needed
+  for record in reaction.repairs {
+    expect not @confirmed.has((envelope.to, record))
+    @note_taken(envelope.to, record)
+    @open[read].repairs.push(record)
+  }
 }
 
 // Returns the records that this answer shows to need repair.
@@ -209,7 +221,19 @@ fn Auditor.note_answer(edit self, read: Read, owner: NodeId, records: [Record]) 
   })
 }
 
-fn Auditor.check_history(edit self, reader: NodeId, history: History) {
+fn Auditor.note_taken(edit self, coordinator: NodeId, record: Record) {
+  if not @written.add((coordinator, record)) { return }
+  for owner in @cluster.layout.owners(record.object) {
+    @unanswered[(coordinator, Replica { record, owner })] = false
+  }
+}
+
+fn Auditor.audit_histories(edit self, reader: NodeId, histories: [History]) {
+  expect histories.map(history => history.read.number).is_sorted()
+  for history in histories { @audit_history(reader, history) }
+}
+
+fn Auditor.audit_history(edit self, reader: NodeId, history: History) {
   watched = @open.swap_remove(history.read) else panic("a read finished that wasn't open")
   records = Set.of(history.records)
   expect watched.reader == reader and records.size == history.records.size
