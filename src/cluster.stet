@@ -79,13 +79,13 @@ pub type Cluster {
     }
   }
 
-  // An open read can tell which records were its node's own when it started.
+  // An open read has brought only own treatments, and all of those that no majority had stored.
   claim every id, node in @nodes {
     every read: Read {
       every record: Record {
-        every is_own: Bool {
-          if node.reads.marks(read, record, is_own) {
-            is_well_marked(@starts, @layout, id, read, record, is_own)
+        every is_brought: Bool {
+          if node.reads.marks(read, record, is_brought) {
+            is_well_marked(@starts, @layout, id, read, record, is_brought)
           }
         }
       }
@@ -257,7 +257,7 @@ pub fn Cluster.start_read(edit self, reader: NodeId, object: Str) {
   read = Read { number: @read_count, object }
   send_all(edit @network, @nodes[reader].start_read(read), @now)
 
-  // What the node has left out of `own`, it has confirmed, so a majority has it already.
+  // An own treatment that the read didn't bring is confirmed, so a majority has it already.
   prove every record: Record {
     is_well_marked(
       @starts,
@@ -265,7 +265,7 @@ pub fn Cluster.start_read(edit self, reader: NodeId, object: Str) {
       reader,
       read,
       record,
-      @nodes[reader].reads.polls[read].own.has(record),
+      @nodes[reader].reads.polls[read].brought.has(record),
     )
   } by {
     receipts_show_majority(old @nodes, @layout, (old @nodes)[reader].disk.receipts, record)

@@ -5,15 +5,18 @@ import ./message { Read, Record, Testimony }
 // What each owner that has answered a read had stored.
 pub type Answers = Map<NodeId, Set<Record>>
 
-// Its records come from the answers, and from those that its node brought to the read as its own.
-pub data History { read: Read, records: List<Record>, answers: Answers, own: List<Record> = [] }
+// A read's *own* treatments are all the records of its object that its node had taken when it
+// started. It *brings* along those that were still provisional there. The others were on a majority
+// of the disks already, so some answer has them.
+pub data History { read: Read, records: List<Record>, answers: Answers, brought: List<Record> = [] }
 
-// Says that a history is every record in the answers of a majority, and its node's own, once each.
+// Says that a history is every record that a majority answered or its read brought, once each.
 pub spec fn is_fixed(history: History, layout: Layout) -> Bool {
   is_majority(history.answers, history.read, layout)
     and has_no_repeats(history.records)
     and every record: Record {
-      history.records.has(record) == (is_in_any(history.answers, record) or history.own.has(record))
+      history.records.has(record)
+        == (is_in_any(history.answers, record) or history.brought.has(record))
     }
 }
 

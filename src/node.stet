@@ -13,7 +13,7 @@ import ./message {
   Envelope, Message, Read, Record, Replica, Testimony, delivery, is_owners_receipt, is_receipt,
   mentions, testifies,
 }
-import ./reads { Draft, Poll, Reads, drops_no_read, keeps_own, merged, was_drafted }
+import ./reads { Draft, Poll, Reads, drops_no_read, keeps_brought, merged, was_drafted }
 
 pub type Status = provisional | confirmed
 
@@ -62,7 +62,8 @@ pub type Node {
   pub readonly reads: Reads = Reads.new(),
   chases: Map<Replica, Chase> = Map(),
 }
-  // A copy that's kept for another node never gets among a node's own records.
+  // A copy that's kept for another node never gets among the records that a node stores as an
+  // owner.
   claim every record in @disk.records { @layout.owners(record.object).has(@id) }
 
   claim @stored_catalog.describes(@disk.records)
@@ -101,14 +102,14 @@ pub type Node {
   // A read brings along only records of its object that the node coordinates.
   claim every read: Read {
     every record: Record {
-      if @reads.marks(read, record, is_own: true) {
+      if @reads.marks(read, record, is_brought: true) {
         record.object == read.object and @disk.accepted.has(record)
       }
     }
   }
 
   // Which records those are is settled when it starts.
-  claim every method except [start_read] { keeps_own(old @reads, @reads) }
+  claim every method except [start_read] { keeps_brought(old @reads, @reads) }
 
   // Nothing that's stored, accepted or acknowledged is ever forgotten.
   claim every method {
@@ -394,7 +395,7 @@ pub fn Node.receive(edit self, envelope: Envelope) -> Reaction {
     }
   }
 
-  claim every history in result.finished { (old @reads).gave_own(history) }
+  claim every history in result.finished { (old @reads).agrees_on_brought(history) }
   claim drops_no_read(old @reads, @reads, result.finished)
   claim lists_just(old @disk.listed, @disk.listed, result.finished)
   claim every read, _ in @reads.polls { (old @reads.polls).has(read) }

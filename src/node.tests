@@ -126,7 +126,7 @@ test "an owner counts once, though it answers both directly and through a fallba
   expect node.receipt_count(cleaning) == 1
 }
 
-test "a fallback keeps one copy, apart from its own records" {
+test "a fallback keeps one copy, apart from what it stores as an owner" {
   var node = Node.new(3, five_nodes)
   reply = Envelope { from: 3, to: 4, message: :held(for_owner_1) }
   expect node.hear(4, :hold(for_owner_1)) == Reaction { reply, holding: for_owner_1 }
@@ -240,7 +240,7 @@ test "a record's coordinator repairs it without sending it again, unless it has 
   _ = node.hear(0, :stored(cleaning))
   if each(true, false) {
     expect node.read_unevenly() == Reaction { repairs: [cleaning] }
-    expect node.hear(2, :stored(cleaning)).finished == [History { ..both, own: [cleaning] }]
+    expect node.hear(2, :stored(cleaning)).finished == [History { ..both, brought: [cleaning] }]
   } else {
     _ = node.hear(2, :stored(cleaning))
     expect node.read_unevenly() == Reaction { finished: [both] }

@@ -50,10 +50,10 @@ spec fn is_well_marked(
   reader: NodeId,
   read: Read,
   record: Record,
-  is_own: Bool,
+  is_brought: Bool,
 ) -> Bool {
   1 <= read.number <= starts.size
-    and if is_own {
+    and if is_brought {
       was_own(starts, reader, read, record)
     } else {
       not was_own(starts, reader, read, record) or predates(starts, layout, record, read.number)
@@ -109,7 +109,7 @@ proof fn follows_from_true_answers(
 ) {
   require is_backed(history, Set(), receipts, layout)
   require every replica in receipts { is_stored(nodes, replica) }
-  require every record in history.own { record.object == history.read.object }
+  require every record in history.brought { record.object == history.read.object }
   require every testimony: Testimony {
     if rests_on(history, testimony) { is_true(nodes, starts, testimony) }
   }
@@ -176,7 +176,7 @@ proof fn follows_from_marks(
 ) {
   require is_fixed(history, layout), is_right(nodes, starts, layout, history)
   require every record: Record {
-    is_well_marked(starts, layout, reader, history.read, record, history.own.has(record))
+    is_well_marked(starts, layout, reader, history.read, record, history.brought.has(record))
   }
 
   claim shows_own(starts, reader, history)

@@ -12,7 +12,7 @@ pub fn Node.start_read(edit self, read: Read) -> List<Envelope> {
 
   // It brings along just the records of that object that it coordinates and hasn't confirmed.
   claim @reads.polls.get(read) is some(poll) and every record: Record {
-    poll.own.has(record)
+    poll.brought.has(record)
       == (record.object == read.object
         and @disk.accepted.has(record)
         and not has_majority(@disk.receipts, @layout, record))
@@ -48,7 +48,7 @@ fn Node.answer(edit self, read: Read, reader: NodeId) -> Reaction {
 }
 
 // A record that's in all of a majority's answers is known to be on a majority of the disks. Any
-// other may not be, even if it's the node's own, and if it were listed as it is, a later history
+// other may not be, even if the read brought it, and if it were listed as it is, a later history
 // could leave it out.
 fn Node.note_answer(edit self, read: Read, owner: NodeId, records: [Record]) -> Reaction {
   spec envelope = Envelope { from: owner, to: (old @id), message: :answer(read, records) }
@@ -69,7 +69,7 @@ fn Node.note_answer(edit self, read: Read, owner: NodeId, records: [Record]) -> 
     (old @disk.accepted).has(record) or (old self).is_told_of(envelope, record)
   }
 
-  claim every history in result.finished { (old @reads).gave_own(history) }
+  claim every history in result.finished { (old @reads).agrees_on_brought(history) }
   claim every history in result.finished { is_backed(history, Set(), @disk.receipts, @layout) }
 
   claim every testimony: Testimony {
@@ -84,8 +84,8 @@ fn Node.note_answer(edit self, read: Read, owner: NodeId, records: [Record]) -> 
   claim every other, _ in @reads.polls { (old @reads.polls).has(other) }
 
   poll = @reads.note_answer(read, owner, records, @layout) else return Reaction {}
-  Poll { own, answers } = take poll
-  history = History { read, records: merged(answers, own), answers, own }
+  Poll { brought, answers } = take poll
+  history = History { read, records: merged(answers, brought), answers, brought }
   repairs = history.records.filter(record => {
     answers.any((_, answer) => not answer.has(record)) and @status(record) == :provisional
   })
@@ -102,7 +102,7 @@ fn Node.note_answer(edit self, read: Read, owner: NodeId, records: [Record]) -> 
   }
 
   prove every record in repairs {
-    history.own.has(record) or (old self).is_told_of(envelope, record)
+    history.brought.has(record) or (old self).is_told_of(envelope, record)
   } by {
     prove every sender, answer in answers {
       if answer.has(record) {
@@ -165,7 +165,7 @@ fn Node.finish_reads(edit self, confirmed: Record?) -> List<History> {
   claim lists_just(old @disk.listed, @disk.listed, result)
     and drops_no_read(old @reads, @reads, result)
   claim every history in result { is_backed(history, Set(), @disk.receipts, @layout) }
-  claim every history in result { (old @reads).gave_own(history) }
+  claim every history in result { (old @reads).agrees_on_brought(history) }
 
   claim every history in result {
     every testimony: Testimony {

@@ -7,7 +7,7 @@ import ./layout { Layout, NodeId }
 import ./message { Read, Record, Testimony }
 
 pub data Poll {
-  own: List<Record>,  // the node's own treatments that were provisional when the read started
+  brought: List<Record>,  // those of its own treatments that were provisional when the read started
   answers: Answers = Map(),
 }
 
@@ -25,22 +25,23 @@ pub spec fn Reads.believes(self, testimony: Testimony) -> Bool {
     or (@drafts.get(testimony.read) is some(draft) and rests_on(draft.history, testimony))
 }
 
-// Says that an open read has this record in its `own`, or that it doesn't.
-pub spec fn Reads.marks(self, read: Read, record: Record, is_own: Bool) -> Bool {
-  (@polls.get(read) is some(poll) and poll.own.has(record) == is_own)
-    or (@drafts.get(read) is some(draft) and draft.history.own.has(record) == is_own)
+// Says that an open read brought this record along, or that it didn't.
+pub spec fn Reads.marks(self, read: Read, record: Record, is_brought: Bool) -> Bool {
+  (@polls.get(read) is some(poll) and poll.brought.has(record) == is_brought)
+    or (@drafts.get(read) is some(draft) and draft.history.brought.has(record) == is_brought)
 }
 
-pub spec fn Reads.gave_own(self, history: History) -> Bool {
-  every record: Record { @marks(history.read, record, history.own.has(record)) }
+// Says that a history names as brought just the records that its open read did.
+pub spec fn Reads.agrees_on_brought(self, history: History) -> Bool {
+  every record: Record { @marks(history.read, record, history.brought.has(record)) }
 }
 
-// Says that no read has gained or lost an own treatment.
-pub spec fn keeps_own(was: Reads, now: Reads) -> Bool {
+// Says that no open read has changed what it brought.
+pub spec fn keeps_brought(was: Reads, now: Reads) -> Bool {
   every read: Read {
     every record: Record {
-      every is_own: Bool {
-        if now.marks(read, record, is_own) { was.marks(read, record, is_own) }
+      every is_brought: Bool {
+        if now.marks(read, record, is_brought) { was.marks(read, record, is_brought) }
       }
     }
   }
@@ -71,7 +72,9 @@ pub fn Reads.open(self) -> List<Read> { by_number(@polls.keys() + @drafts.keys()
 
 fn by_number(reads: [Read]) -> List<Read> { reads.sorted_by(read => read.number) }
 
-pub fn Reads.start(edit self, read: Read, take own: List<Record>) { @polls[read] = Poll { own } }
+pub fn Reads.start(edit self, read: Read, take brought: List<Record>) {
+  @polls[read] = Poll { brought }
+}
 
 // Lists the owners that each poll is still waiting for.
 pub fn Reads.unanswered(self, layout: Layout) -> List<(Read, NodeId)> {
@@ -109,8 +112,8 @@ pub fn Reads.note_answer(
   layout: Layout,
 ) -> Poll? {
   claim if result is some(poll) { is_majority(poll.answers, read, layout) }
-  claim if result is some(poll) { poll.own == (old @polls)[read].own }
-  claim identical(@drafts, old @drafts) and keeps_own(old self, self)
+  claim if result is some(poll) { poll.brought == (old @polls)[read].brought }
+  claim identical(@drafts, old @drafts) and keeps_brought(old self, self)
   claim every other: Read {
     @polls.has(other) == ((old @polls).has(other) and (other != read or result is none))
   }
@@ -134,10 +137,10 @@ pub fn Reads.note_answer(
   @polls.swap_remove(read)
 }
 
-// Returns every record in the answers and the node's own, once, in a history's order.
-pub fn merged(answers: Answers, own: [Record]) -> List<Record> {
+// Returns every record that was answered or brought, once, in a history's order.
+pub fn merged(answers: Answers, brought: [Record]) -> List<Record> {
   claim every record: Record {
-    result.has(record) == (is_in_any(answers, record) or own.has(record))
+    result.has(record) == (is_in_any(answers, record) or brought.has(record))
   }
 
   claim has_no_repeats(result)
@@ -152,7 +155,7 @@ pub fn merged(answers: Answers, own: [Record]) -> List<Record> {
     records.add_all(answer)
   }
 
-  records.extend(own)
+  records.extend(brought)
   in_order(records.keys())
 }
 

@@ -29,7 +29,7 @@ test "only an owner's first answer to this very read counts" {
   }
 
   expect reads.note_answer(numbered(2), 2, [], five_nodes)
-    == Poll { own: [], answers: Map.of_pairs([(0, Set.of([dusting])), (2, Set())]) }
+    == Poll { brought: [], answers: Map.of_pairs([(0, Set.of([dusting])), (2, Set())]) }
 }
 
 test "the silent owners are listed by read number, and then in the order of place" {

@@ -101,7 +101,7 @@ fn Session.start_read(edit self, reader: NodeId, object: Str) {
   }
 
   @say("node {reader} starts {name_of(read)}")
-  for record in @cluster.nodes[reader].reads.polls[read].own {
+  for record in @cluster.nodes[reader].reads.polls[read].brought {
     @say("node {reader} includes its own {record.reference} in read {read.number}")
   }
 }
