@@ -52,7 +52,7 @@ read started. The read names the ones that the node hasn't confirmed yet. If one
 record, own or not, the node *repairs* it: it becomes a coordinator, if it isn't one, and holds the history
 back until it has confirmed that record. So no later history can leave it out.
 
-The nodes' rules are in src/node.stet and src/reader.stet, the network is in src/network.stet, and
+The nodes' rules are in src/node.stet and src/read_rules.stet, the network is in src/network.stet, and
 src/cluster.stet joins them. src/progress.stet has the proof that the work gets done in time, and
 src/quorum.stet the proof that a history is right.
 

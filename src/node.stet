@@ -3,8 +3,8 @@
 //
 // Every node is the *coordinator* of the records that conservators hand to it, an *owner* of those
 // that the layout gives it, and a possible *fallback* for all the others. Any node can read an
-// object's history from its owners, and those rules are in reader.stet.
-part reader
+// object's history from its owners, and those rules are in read_rules.stet.
+part read_rules
 
 import ./catalog { Catalog }
 import ./history { History, in_order, is_fixed, rests_on }
@@ -13,7 +13,7 @@ import ./message {
   Envelope, Message, Read, Record, Replica, Testimony, delivery, is_owners_receipt, is_receipt,
   mentions, testifies,
 }
-import ./reads { Draft, Poll, Reads, drops_no_read, keeps_brought, merged, was_drafted }
+import ./open_reads { Draft, Poll, Reads, drops_no_read, keeps_brought, merged, was_drafted }
 
 pub type Status = provisional | confirmed
 

@@ -77,9 +77,9 @@ fn status_row(cluster: Cluster, record: Record) -> List<Text> {
     record.reference,
     record.object,
     best_status(cluster, record).name,
-    listed(owners.map(owner => "{owner}")),
-    listed(holders.map(holder => "{holder}")),
-    listed(owners.flat_map(owner => hints_for(cluster, Replica { record, owner }))),
+    comma_list(owners.map(owner => "{owner}")),
+    comma_list(holders.map(holder => "{holder}")),
+    comma_list(owners.flat_map(owner => hints_for(cluster, Replica { record, owner }))),
     record.treatment,
   ]
 }
@@ -91,8 +91,8 @@ pub fn disk_table(cluster: Cluster) -> Text {
     rows.push([
       "{id}",
       if cluster.down.has(id) { "down" } else { "up" },
-      listed(node.disk.records.map(record => record.reference)),
-      listed(hints.sorted()),
+      comma_list(node.disk.records.map(record => record.reference)),
+      comma_list(hints.sorted()),
     ])
   }
 
@@ -155,6 +155,6 @@ fn hints_for(cluster: Cluster, replica: Replica) -> List<Text> {
   })
 }
 
-pub fn listed(items: [Text]) -> Text {
+pub fn comma_list(items: [Text]) -> Text {
   if items.is_empty() { "-" } else { items.join(", ") }
 }

@@ -249,7 +249,7 @@ fn Session.trace_delivery(self, envelope: Envelope) {
     :ask(read) => "ask {read.number}"
     :answer(read, records) => {
       references = in_order(records).map(record => record.reference)
-      "answer {read.number} with {report.listed(references)}"
+      "answer {read.number} with {report.comma_list(references)}"
     }
   }
 
