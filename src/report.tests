@@ -1,13 +1,14 @@
 import ./cluster { pass_time }
 import ./layout { Layout }
-import ./script
 
 // The object "a" is owned by nodes 0, 1 and 2, and its fallbacks are 3 and 4.
 const five_nodes = Layout { node_count: 5, owner_count: 3 }
 const waxing = Record { reference: "T1", object: "a", treatment: "Waxed" }
 
 // Returns the rows below the heading, with one space between their words.
-fn rows_of(table: Str) -> List<Text> { table.lines()[1..].map(row => row.words().list().join(" ")) }
+pub fn rows_of(table: Str) -> List<Text> {
+  table.lines()[1..].map(row => row.words().list().join(" "))
+}
 
 test "a confirmed row stays confirmed when another node takes the record, and when all are down" {
   (first, second) = each((3, 4), (4, 3))
@@ -51,37 +52,4 @@ test "the table of disks shows what's on a node that's down" {
   for id in [0, 3] { cluster.apply(:crash(id)) }
   expect rows_of(disk_table(cluster))
     == ["0 down T1 -", "1 down - -", "2 down - -", "3 down - T1 for 1, T1 for 2", "4 up - -"]
-}
-
-// What a reference can end in, and what a reader can make out of that.
-table Ending      | typed: Str        | legible: Str {
-  bare            | ""                | ""
-  letter          | "e"               | "e"
-  capital         | "E"               | "E"
-  accented        | "\u{e9}"          | "\u{e9}"
-  letter_and_mark | "e\u{301}"        | "\u{e9}"
-  with_joiner     | "e\u{34f}\u{301}" | "\u{e9}"
-  direction_mark  | "\u{200e}"        | ""
-  zero_width      | "\u{200b}"        | ""
-  control         | "\u{1}"           | ""
-  replacement     | "\u{fffd}"        | ""
-}
-
-test "two references get a row each if a reader can tell them apart, and are otherwise refused" {
-  first = each(Ending.all)
-  second = each(Ending.all)
-  source = "write 4 T{first.typed} a Waxed\nwrite 4 T{second.typed} a Waxed"
-  if first != second and first.legible == second.legible {
-    expect script.parse(source, five_nodes) fails script.BadLine { number: 2, .. }
-    return
-  }
-
-  var cluster = Cluster.new(five_nodes, 1)
-  for step in script.parse(source, five_nodes) {
-    if step is :write(coordinator, record) { cluster.write(coordinator, record) }
-  }
-
-  rows = rows_of(status_table(cluster))
-  expect rows.size == if first == second { 1 } else { 2 }
-  expect Set.of(rows).size == rows.size
 }

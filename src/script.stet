@@ -4,6 +4,7 @@ must only panic explicitly
 import unicode
 import ./cluster { Upset }
 import ./layout { Layout, NodeId }
+import ./looks { look_of, looks_blank }
 import ./message { Record, clash }
 import ./network { Delay, Percent, Weather }
 
@@ -128,33 +129,6 @@ fn add_name(edit names: Map<Text, Set<Text>>, name: Str, others: Map<Text, Set<T
   lookalikes = others.get(look) else return true
   lookalikes.all(other => other == name)
 }
-
-// Returns what a reader can make out of a name. Two references that look the same would read as one
-// treatment that's listed twice.
-fn look_of(name: Str) -> Text {
-  var legible = ""
-  for c in name.chars {
-    if not is_unseen(c) { legible.push_char(c) }
-  }
-
-  unicode.nfc(legible)
-}
-
-fn looks_blank(text: Str) -> Bool { text.chars.all(c => c.is_space() or is_unseen(c)) }
-
-// Fonts differ, so this goes by one fixed rule. U+2800 is the blank Braille pattern, U+FFFC stands
-// for a picture in pasted text, and U+FFFD is printed for any unsafe character.
-fn is_unseen(c: Char) -> Bool {
-  if c is ' '..='~' { return false }  // Most names need no tables.
-  c.is_unsafe_to_print()
-    or unicode.is_default_ignorable(c)
-    or unicode.category(c) == :format
-    or is_noncharacter(c)
-    or c is '\u{2800}' | '\u{fffc}' | '\u{fffd}'
-}
-
-// Unicode sets aside one run of 32, and the last two code points of each plane.
-fn is_noncharacter(c: Char) -> Bool { c is '\u{fdd0}'..='\u{fdef}' or Int(c) % 0x10000 >= 0xfffe }
 
 fn parse_step(line: Str, layout: Layout) -> Step {
   var words = Words { left: unicode.words(line).reversed(), node_count: layout.node_count }
