@@ -3,8 +3,7 @@ must only panic explicitly
 
 import unicode
 
-// Returns what a reader can make out of a name. Two references that look the same would read as one
-// treatment that's listed twice.
+// Returns what a reader can make out of a name.
 pub fn look_of(name: Str) -> Text {
   var legible = ""
   for c in name.chars {

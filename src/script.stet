@@ -4,8 +4,9 @@ must only panic explicitly
 import unicode
 import ./cluster { Upset }
 import ./layout { Layout, NodeId }
-import ./looks { look_of, looks_blank }
+import ./looks { looks_blank }
 import ./message { Record, clash }
+import ./names { Names }
 import ./network { Delay, Percent, Weather }
 
 const byte_order_mark = "\u{feff}"  // Some editors start every file with one.
@@ -66,35 +67,38 @@ pub fn parse(source: [u8], layout: Layout) -> List<Step> {
     every step in result { has_nothing_blank(step) }
   }
 
-  text =
-    (source.strip_prefix(byte_order_mark) else source).replace("\r\n", "\n").replace("\r", "\n")
+  text = with_plain_line_endings(source.strip_prefix(byte_order_mark) else source)
   may_hide_steps = has_doubtful_break(text)  // One search spares most scripts one for each line.
-  var steps = List<Step>(), by_look = Map<Text, Record>(), number = 0
-  var objects = Objects {}
+  var steps = List<Step>(), names = Names.new(), number = 0
   for bytes in text.split('\n') {
     invariant every step in steps {
-      if step is :write(_, record) { by_look.get(look_of(record.reference)) == record }
+      if step is :write(_, record) { names.has_record(record) }
     }
 
     number += 1
-    line = unicode.trim(bytes.utf8() else fail BadLine { number, problem: :not_utf8 })
-    if may_hide_steps and has_doubtful_break(line) {
-      fail BadLine { number, problem: :doubtful_break }
+    {
+      if parse_line(bytes, layout, may_hide_steps) is some(step) {
+        names.admit(step)
+        steps.push(step)
+      }
+    } catch problem {
+      fail BadLine { number, problem }
     }
-
-    if line.is_empty() or line.starts_with("#") { continue }
-    step = parse_step(line, layout) catch problem { fail BadLine { number, problem } }
-    if step is :write(_, record) {
-      first = by_look.get_or_insert(look_of(record.reference), record)
-      if first.reference != record.reference { fail BadLine { number, problem: :lookalike } }
-      if first != record { fail BadLine { number, problem: :reference_taken } }
-    }
-
-    if not objects.admit(step, steps) { fail BadLine { number, problem: :lookalike_object } }
-    steps.push(step)
   }
 
   steps
+}
+
+fn with_plain_line_endings(text: [u8]) -> List<u8> {
+  text.replace("\r\n", "\n").replace("\r", "\n")
+}
+
+// Returns none for a blank line or a comment.
+fn parse_line(bytes: [u8], layout: Layout, may_hide_steps: Bool) -> Step? {
+  line = unicode.trim(bytes.utf8() else fail Problem.not_utf8)
+  if may_hide_steps and has_doubtful_break(line) { fail Problem.doubtful_break }
+  if line.is_empty() or line.starts_with("#") { return none }
+  parse_step(line, layout)
 }
 
 // Editors disagree on whether these spaces end a line, so inside a line they could hide a step.
@@ -102,36 +106,9 @@ fn has_doubtful_break(text: [u8]) -> Bool {
   ["\u{b}", "\u{c}", "\u{85}", "\u{2028}", "\u{2029}"].any(space => text.contains(space))
 }
 
-// The names that the steps so far have given their objects, by how those names look.
-type Objects { written: Map<Text, Set<Text>> = Map(), read: Map<Text, Set<Text>> = Map() }
-
-// Returns false if a read would miss a write whose object only looks like its own. The writes
-// aren't looked at until there's a read, so a script with none pays nothing for this.
-fn Objects.admit(edit self, step: Step, earlier: [Step]) -> Bool {
-  match step {
-    :write(_, record) => @read.is_empty() or add_name(edit @written, record.object, @read)
-    :read(_, object) => {
-      if @read.is_empty() {
-        for each in earlier {
-          if each is :write(_, record) { _ = add_name(edit @written, record.object, @read) }
-        }
-      }
-
-      add_name(edit @read, object, @written)
-    }
-    :upset(_) | :wait(_) | :recover | :status | :disks => true
-  }
-}
-
-fn add_name(edit names: Map<Text, Set<Text>>, name: Str, others: Map<Text, Set<Text>>) -> Bool {
-  look = look_of(name)
-  names.get_or_insert(look, Set()).add(name)
-  lookalikes = others.get(look) else return true
-  lookalikes.all(other => other == name)
-}
-
 fn parse_step(line: Str, layout: Layout) -> Step {
-  var words = Words { left: unicode.words(line).reversed(), node_count: layout.node_count }
+  var words = Words { left: unicode.words(line), node_count: layout.node_count }
+  words.left.reverse()
   step: Step = match words.left.pop() else "" {
     "write" => :write(words.node(), words.record())
     "read" => :read(words.node(), words.object_to_read())
@@ -186,7 +163,9 @@ fn Words.record(edit self) -> Record {
   reference = @left.pop() else fail Problem.bad_write
   object = @left.pop() else fail Problem.bad_write
   if @left.is_empty() { fail Problem.bad_write }
-  treatment = replace(edit @left, []).reversed().join(" ")
+  @left.reverse()
+  treatment = @left.join(" ")
+  @left.clear()
   if looks_blank(reference) { fail Problem.blank_reference }
   if looks_blank(object) { fail Problem.blank_object }
   if looks_blank(treatment) { fail Problem.blank_treatment }

@@ -193,6 +193,16 @@ test "a script is refused once an object that's read only looks like one that's 
   }
 }
 
+test "a write's reference is judged before its object" {
+  (reference, problem) = each(
+    ("T1\u{200b}", Problem.lookalike),
+    ("T1", Problem.reference_taken),
+    ("T2", Problem.lookalike_object),
+  )
+  source = "write 4 T1 vase Waxed\nread 4 vase\nwrite 4 {reference} vase\u{200b} Waxed"
+  expect parse(source, five_nodes) fails BadLine { number: 3, problem }
+}
+
 // Every Unicode space but LF and CR. Some editors break a line at the first five.
 const spaces = "\u{b}\u{c}\u{85}\u{2028}\u{2029}\t \u{a0}\u{1680}\u{2000}\u{2001}\u{2002}\u{2003}\u{2004}\u{2005}\u{2006}\u{2007}\u{2008}\u{2009}\u{200a}\u{202f}\u{205f}\u{3000}".char_list()
 const break_count = 5
