@@ -130,7 +130,8 @@ pub type Cluster {
   claim @now <= @next_retry <= @now + retry_interval
   claim every packet in @network.in_flight() { @now <= packet.due }
 
-  // Retries fall on every 20th tick, and only `step` can move past one.
+  // Retries fall on every 20th tick, and only `step` can move past one. The 20 is from rule 14 of
+  // NOTES.md, and is written out so that a change to `retry_interval` fails the proof.
   claim @next_retry % 20 == 0
   claim every method except [step] { @next_retry == old @next_retry }
 
@@ -341,13 +342,14 @@ pub fn Cluster.step(edit self, deadline: Int) -> Event? {
     not (@down.has(envelope.to) or @network.is_cut(envelope.from, envelope.to))
   }
 
-  // Whatever the weather, no retry is passed over unless no node has anything to send.
+  // Whatever the weather, no retry is passed over unless no node has anything to send. The 20 is
+  // written out here too, since the claim would otherwise hold for any `retry_interval`.
   claim @next_retry == old @next_retry
     or (every was in old @nodes {
       was.disk.awaited.is_empty() and was.disk.hints.is_empty() and was.reads.is_empty()
     })
     or ((@now, @next_retry) == (old @next_retry, old @next_retry + 20)
-      and every id in 0..@nodes.size { has_sent_retries(old self, self, id) })
+      and every id in 0..@nodes.size { has_dispatched_retries(old self, self, id) })
 
   // With nothing to do, any length of time passes in one step.
   claim if (old self).is_settled() { result is none }
@@ -359,27 +361,21 @@ pub fn Cluster.step(edit self, deadline: Int) -> Event? {
 
   if @is_settled() {
     @now = deadline
-    @next_retry = deadline - deadline.floor_mod(retry_interval) + retry_interval
+    @next_retry = first_retry_after(deadline)
     return none
   }
 
   @now = min(@next_retry, deadline)
   if @now < @next_retry { return none }
-  spec before = self
-  for id in 0..@nodes.size {
-    invariant only_retried(before, self)
-    invariant every done in 0..id { has_retried(before, self, done) }
-    invariant every done in 0..id { has_sent_retries(before, self, done) }
-    invariant every other, node in @nodes { identical(node.reads, before.nodes[other].reads) }
-
-    @retry(id)
-    prove every done in 0..id { has_sent_retries(before, self, done) }
-    prove has_sent_retries(before, self, id)
-  }
-
+  spec due_to_retry = self
+  @retry_all()
+  spec retried = self
   @next_retry += retry_interval
+  proof retries_keep_schedule(due_to_retry, retried, self)
   :retried
 }
+
+fn first_retry_after(tick: Int) -> Int { tick - tick.floor_mod(retry_interval) + retry_interval }
 
 // Says whether every record has reached all of its owners, with nothing left to send or deliver
 // and no read open.
@@ -503,11 +499,23 @@ fn Cluster.react(edit self, envelope: Envelope) -> Reaction {
   reaction
 }
 
+fn Cluster.retry_all(edit self) {
+  claim only_retried(old self, self)
+  claim every id in 0..@nodes.size { has_dispatched_retries(old self, self, id) }
+
+  for id in 0..@nodes.size {
+    invariant only_retried(old self, self)
+    invariant every done in 0..id { has_dispatched_retries(old self, self, done) }
+
+    spec so_far = self
+    @retry(id)
+    proof retries_join(old self, so_far, self, id)
+  }
+}
+
 fn Cluster.retry(edit self, id: NodeId) {
   require id < @nodes.size
-  claim has_retried(old self, self, id) and only_retried(old self, self)
-  claim has_sent_retries(old self, self, id) and keeps_log(old @network, @network)
-  claim every other, node in @nodes { identical(node.reads, (old @nodes)[other].reads) }
+  claim has_dispatched_retries(old self, self, id) and only_retried(old self, self)
 
   if not @down.has(id) { send_all(edit @network, @nodes[id].retry(), @now) }
 }
@@ -517,13 +525,8 @@ fn send_all(edit network: Network, envelopes: [Envelope], now: Int) {
     if network.carries(envelope) { envelopes.has(envelope) or (old network).carries(envelope) }
   }
 
-  claim only_sent(old network, network, now)
-  claim if network.is_calm() {
-    every envelope in envelopes { network.arrives_by(envelope, now + 1) }
-  }
-
-  claim keeps_log(old network, network)
-  claim every envelope in envelopes { network.was_sent(envelope, now) }
+  claim only_sent(old network, network, now) and keeps_log(old network, network)
+  claim every envelope in envelopes { network.has_dispatched(envelope, now) }
 
   for envelope in envelopes { network.send(envelope, now) }
 }

@@ -42,6 +42,11 @@ pub spec fn Network.was_sent(self, envelope: Envelope, tick: Int) -> Bool {
   @log.has((envelope, tick))
 }
 
+// Says that the network was given this message just now, and that it's due next tick if it's calm.
+pub spec fn Network.has_dispatched(self, envelope: Envelope, now: Int) -> Bool {
+  @was_sent(envelope, now) and (not @is_calm() or @arrives_by(envelope, now + 1))
+}
+
 pub spec fn keeps_log(earlier: Network, later: Network) -> Bool {
   every envelope: Envelope {
     every tick: Int {

@@ -276,6 +276,8 @@ pub fn Node.retry(edit self) -> List<Envelope> {
   }
 
   @add_handovers(edit outgoing)
+
+  // This guard is only for speed. Most retries have no polls, and even sorting none takes time.
   if not @reads.polls.is_empty() { @add_questions(edit outgoing) }
   outgoing
 }

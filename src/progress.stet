@@ -131,40 +131,28 @@ spec fn keeps_schedule(earlier: Cluster, later: Cluster) -> Bool {
     }
 }
 
-// Says that a node has sent again all that was due, if it's up and the weather is calm.
-spec fn has_retried(earlier: Cluster, later: Cluster, id: NodeId) -> Bool {
-  was = earlier.nodes[id]
-  earlier.down.has(id)
-    or not earlier.network.is_calm()
-    or ((every replica in was.disk.awaited {
-      later.nodes[id].is_chasing(replica)
-        and (not was.is_chasing(replica)
-          or later.network.arrives_by(delivery(id, replica), later.now + 1))
-    })
-      and every replica, _ in was.disk.hints {
-        later.network.arrives_by(delivery(id, replica), later.now + 1)
-      })
-}
-
 // Says that a node that's up has just given the network all of its retries, whatever the weather:
-// as a coordinator, as a fallback and for its open reads.
-spec fn has_sent_retries(earlier: Cluster, later: Cluster, id: NodeId) -> Bool {
+// as a coordinator, as a fallback and for its open reads. If it's calm, they arrive a tick later.
+spec fn has_dispatched_retries(earlier: Cluster, later: Cluster, id: NodeId) -> Bool {
   opaque
   was = earlier.nodes[id]
   earlier.down.has(id)
     or ((every replica in was.disk.awaited {
       later.nodes[id].is_chasing(replica)
         and (not was.is_chasing(replica)
-          or (later.network.was_sent(delivery(id, replica), later.now)
+          or (later.network.has_dispatched(delivery(id, replica), later.now)
             and later.has_asked_a_fallback(id, replica)))
     })
       and (every replica, _ in was.disk.hints {
-        later.network.was_sent(delivery(id, replica), later.now)
+        later.network.has_dispatched(delivery(id, replica), later.now)
       })
       and every read: Read {
         every owner: NodeId {
           if was.reads.waits_for(read, owner, earlier.layout) {
-            later.network.was_sent(Envelope { from: id, to: owner, message: :ask(read) }, later.now)
+            later.network.has_dispatched(
+              Envelope { from: id, to: owner, message: :ask(read) },
+              later.now,
+            )
           }
         }
       })
@@ -174,7 +162,7 @@ spec fn has_sent_retries(earlier: Cluster, later: Cluster, id: NodeId) -> Bool {
 spec fn Cluster.has_asked_a_fallback(self, id: NodeId, replica: Replica) -> Bool {
   fallbacks = @layout.fallbacks(replica.record.object)
   (every fallback in fallbacks { fallback == id }) or any to in fallbacks {
-    to != id and @network.was_sent(Envelope { from: id, to, message: :hold(replica) }, @now)
+    to != id and @network.has_dispatched(Envelope { from: id, to, message: :hold(replica) }, @now)
   }
 }
 
@@ -183,11 +171,64 @@ spec fn only_retried(earlier: Cluster, later: Cluster) -> Bool {
   (later.layout, later.now, later.next_retry) == (earlier.layout, earlier.now, earlier.next_retry)
     and identical(later.down, earlier.down)
     and only_sent(earlier.network, later.network, earlier.now)
+    and keeps_log(earlier.network, later.network)
     and every id, was in earlier.nodes {
-      identical(later.nodes[id].disk, was.disk) and every replica in was.disk.awaited {
-        if was.is_chasing(replica) { later.nodes[id].is_chasing(replica) }
+      identical(later.nodes[id].disk, was.disk)
+        and identical(later.nodes[id].reads, was.reads)
+        and every replica in was.disk.awaited {
+          if was.is_chasing(replica) { later.nodes[id].is_chasing(replica) }
+        }
+    }
+}
+
+// One node's retries neither undo those of the nodes before it, nor depend on them.
+proof fn retries_join(earlier: Cluster, so_far: Cluster, later: Cluster, id: NodeId) {
+  require only_retried(earlier, so_far), only_retried(so_far, later), id < earlier.nodes.size
+  require has_dispatched_retries(so_far, later, id)
+  require every done in 0..id { has_dispatched_retries(earlier, so_far, done) }
+  claim every done in 0..=id { has_dispatched_retries(earlier, later, done) }
+
+  prove every sent: Envelope {
+    if so_far.network.has_dispatched(sent, so_far.now) {
+      later.network.has_dispatched(sent, later.now)
+    }
+  }
+
+  prove every done in 0..id { has_dispatched_retries(earlier, later, done) }
+  prove has_dispatched_retries(earlier, later, id)
+}
+
+// Whatever was relying on this retry can now rely on the message that it sent, or on the next one.
+proof fn retries_keep_schedule(earlier: Cluster, retried: Cluster, later: Cluster) {
+  require earlier.now == earlier.next_retry, only_retried(earlier, retried)
+  require every id in 0..earlier.nodes.size { has_dispatched_retries(earlier, retried, id) }
+  require identical(later, Cluster { ..retried, next_retry: later.next_retry })
+  require later.next_retry == earlier.next_retry + retry_interval
+  claim keeps_schedule(earlier, later)
+
+  prove every sent: Envelope {
+    every tick: Int {
+      if earlier.network.arrives_by(sent, tick) { later.network.arrives_by(sent, tick) }
+    }
+  }
+
+  prove every id, was in earlier.nodes {
+    every replica in was.disk.awaited {
+      if earlier.can_talk(id, replica.owner) {
+        later.nodes[id].is_chasing(replica)
+          and (not was.is_chasing(replica)
+            or later.network.arrives_by(delivery(id, replica), later.now + 1))
       }
     }
+  }
+
+  prove every id, was in earlier.nodes {
+    every replica, _ in was.disk.hints {
+      if earlier.can_talk(id, replica.owner) {
+        later.network.arrives_by(delivery(id, replica), later.now + 1)
+      }
+    }
+  }
 }
 
 // Says that a copy or a receipt has had its effect on the node that it was for.
