@@ -7,7 +7,7 @@ import ./message {
   Envelope, Read, Record, Replica, Testimony, clash, delivery, is_receipt, mentions, testifies,
 }
 import ./network { Network, Weather, has_same_faults, keeps_log, only_sent, only_set_link }
-import ./node { Node, Reaction, Status, has_majority, is_backed, keeps_everything }
+import ./node { Node, Reaction, Status, acts_as_reader, has_majority, is_backed, keeps_everything }
 
 const retry_interval = 20  // ticks
 
@@ -332,9 +332,7 @@ pub fn Cluster.step(edit self, deadline: Int) -> Event? {
   }
 
   claim if result is some(:delivered(envelope, reaction)) {
-    every history in reaction.finished {
-      @is_right(history) and @has_listed(history) and @shows_own(envelope.to, history)
-    }
+    every history in reaction.finished { @vouches_for(envelope.to, history) }
   }
 
   // Nothing reaches a node that's down, or crosses a link that's cut.
@@ -407,9 +405,7 @@ fn Cluster.deliver(edit self) -> Event {
   }
 
   claim if result is :delivered(envelope, reaction) {
-    every history in reaction.finished {
-      @is_right(history) and @has_listed(history) and @shows_own(envelope.to, history)
-    }
+    every history in reaction.finished { @vouches_for(envelope.to, history) }
   }
 
   envelope = @network.arrive(@down) else return :lost
@@ -434,12 +430,13 @@ fn Cluster.react(edit self, envelope: Envelope) -> Reaction {
   claim if result.reply is some(reply) { @is_sound(reply) }
   claim every sent in result.stores { @is_sound(sent) }
   claim if result.confirmed is some(record) { @majority_has_stored(record) }
-  claim every history in result.finished { @is_right(history) and @has_listed(history) }
-  claim every history in result.finished { @shows_own(envelope.to, history) }
-
+  claim every history in result.finished { @vouches_for(envelope.to, history) }
   claim @has_taken(old self, envelope, result.reply)
 
   reaction = @nodes[envelope.to].receive(envelope)
+
+  spec was = (old @nodes)[envelope.to]
+  spec now = @nodes[envelope.to]
 
   // What was true of the disks still is, so no receipt has become a lie.
   prove every replica: Replica {
@@ -448,53 +445,55 @@ fn Cluster.react(edit self, envelope: Envelope) -> Reaction {
     }
   }
 
+  // No coordinator has forgotten a record, so every copy is still of one that was written.
   prove every record: Record {
     if was_written(old @nodes, record) { was_written(@nodes, record) }
   }
 
+  // No majority has shrunk, so the earlier histories stand.
   prove every record: Record {
     if is_on_majority(old @nodes, @layout, record) { is_on_majority(@nodes, @layout, record) }
   } by {
     majority_stays(old @nodes, @nodes, @layout, record)
   }
 
+  // Every answer that the node has had is true, including this message if it's one.
   prove every testimony: Testimony {
-    if (old @nodes)[envelope.to].is_told(envelope, testimony) {
-      is_true(@nodes, @starts, testimony)
-    }
+    if was.is_told(envelope, testimony) { is_true(@nodes, @starts, testimony) }
   }
 
-  prove every replica: Replica {
-    if is_stored(@nodes, replica) { was_written(old @nodes, replica.record) }
+  // So the histories that rest on those answers are right.
+  prove every history in reaction.finished {
+    is_right(@nodes, @starts, @layout, history)
+      and shows_own(@starts, envelope.to, history)
+      and every record in history.records { now.disk.listed.has(record) }
+  } by {
+    follows_from_promises(@nodes, @starts, @layout, was, now, envelope, reaction, history)
   }
 
-  prove every history in reaction.finished { is_right(@nodes, @starts, @layout, history) } by {
-    follows_from_true_answers(@nodes, @starts, @layout, @nodes[envelope.to].disk.receipts, history)
-  }
-
-  prove every history in reaction.finished { shows_own(@starts, envelope.to, history) } by {
-    // A right history has the own treatments that the read didn't bring along.
-    follows_from_marks(@nodes, @starts, @layout, envelope.to, history)
-  }
-
-  prove every record in @nodes[envelope.to].disk.listed { is_on_majority(@nodes, @layout, record) }
-
+  // Those are all that this node has newly listed, and no other node has changed.
+  prove every record in now.disk.listed { is_on_majority(@nodes, @layout, record) }
   prove every id, node in @nodes {
     every record in node.disk.listed { is_on_majority(@nodes, @layout, record) }
   } by {
     cases id == envelope.to
   }
 
+  // What's stored had been written already, so a repair takes on no record that's made up.
+  prove every replica: Replica {
+    if is_stored(@nodes, replica) { was_written(old @nodes, replica.record) }
+  }
+
+  // A reply only names such a record, or one that was in the message.
   prove every record: Record {
     if reaction.reply is some(reply) and mentions(reply.message, record) {
       was_written(@nodes, record)
     }
+  } by {
+    prove mentions(envelope.message, record) or is_stored(@nodes, Replica { record, owner: now.id })
   }
 
-  prove every history in reaction.finished {
-    every record in history.records { @nodes[envelope.to].disk.listed.has(record) }
-  }
-
+  // The claim on `status` shows that a majority is behind a confirmation.
   prove if reaction.confirmed is some(record) { @status(envelope.to, record) == :confirmed }
   reaction
 }

@@ -3,8 +3,9 @@
 //
 // Every node is the *coordinator* of the records that conservators hand to it, an *owner* of those
 // that the layout gives it, and a possible *fallback* for all the others. Any node can read an
-// object's history from its owners, and those rules are in read_rules.stet.
-part read_rules
+// object's history from its owners, and those rules are in read_rules.stet. What a node promises in
+// each of these roles, when a message arrives, is in roles.stet.
+part read_rules, roles
 
 import ./catalog { Catalog }
 import ./history { History, in_order, is_fixed, rests_on }
@@ -321,135 +322,11 @@ pub fn Node.crash(edit self) {
 }
 
 pub fn Node.receive(edit self, envelope: Envelope) -> Reaction {
-  // The first delivery to an owner adds one record, and a repeat changes nothing.
-  claim if envelope.message is :store(record) and @layout.owners(record.object).has(@id) {
-    @disk.records.has(record)
-      and if (old @disk.records).has(record) {
-        @disk == old @disk
-      } else {
-        @disk.records.size == old @disk.records.size + 1
-      }
-  } else {
-    identical(@disk.records, old @disk.records)
-  }
-
-  // A node keeps, and answers about, nothing but the record in the message.
-  claim every record in @disk.records {
-    (old @disk.records).has(record) or envelope.message == :store(record)
-  }
-
-  claim every replica, _ in @disk.hints {
-    (old @disk.hints).has(replica) or envelope.message == :hold(replica)
-  }
-
-  claim every record: Record {
-    if result.reply is some(reply) and not (envelope.message is :ask(_)) {
-      mentions(reply.message, record) == mentions(envelope.message, record)
-    }
-  }
-
-  claim if result.reply is some(reply) { not (reply.message is :ask(_)) }
-
-  // An owner answers every question, with just the records of that object that it has stored.
-  claim if envelope.message is :ask(read) and @layout.owners(read.object).has(@id) {
-    result.reply is some(reply) and reply.to == envelope.from and reply.message is :answer(_, _)
-  }
-
-  claim if result.reply is some(reply) and reply.message is :answer(read, records) {
-    reply.from == @id and envelope.message == :ask(read) and every record: Record {
-      records.has(record) == (@disk.records.has(record) and record.object == read.object)
-    }
-  }
-
-  // An owner acknowledges every delivery to whoever sent it.
-  claim if envelope.message is :store(record) and @layout.owners(record.object).has(@id) {
-    result.reply == Envelope { from: @id, to: envelope.from, message: :stored(record) }
-  }
-
-  // A node only believes that an owner has a record if it gets a receipt that says so.
-  claim every replica in @disk.receipts {
-    (old @disk.receipts).has(replica) or is_receipt(envelope, replica)
-  }
-
-  // And it does believe every receipt that it was waiting for.
-  claim every replica: Replica {
-    if (old @disk.accepted).has(replica.record) or not result.repairs.has(replica.record) {
-      @disk.awaited.has(replica)
-        == ((old @disk.awaited).has(replica) and not is_receipt(envelope, replica))
-    }
-  }
-
-  // It only takes on a record to repair it, and only one that an owner says that it has stored.
-  claim every record: Record {
-    @disk.accepted.has(record) == ((old @disk.accepted).has(record) or result.repairs.has(record))
-  }
-
-  claim every record in result.repairs {
-    (old @disk.accepted).has(record) or (old self).is_told_of(envelope, record)
-  }
-
-  // A history is only given out once each of its records is known to be on a majority of the disks.
-  claim every history in result.finished { is_backed(history, Set(), @disk.receipts, @layout) }
-
-  claim every history in result.finished {
-    every testimony: Testimony {
-      if rests_on(history, testimony) { (old self).is_told(envelope, testimony) }
-    }
-  }
-
-  claim every history in result.finished { (old @reads).agrees_on_brought(history) }
-  claim drops_no_read(old @reads, @reads, result.finished)
-  claim lists_just(old @disk.listed, @disk.listed, result.finished)
-  claim every read, _ in @reads.polls { (old @reads.polls).has(read) }
-
-  claim every sent in result.stores {
-    sent.message is :store(record) and @disk.accepted.has(record)
-  }
-
-  claim every testimony: Testimony {
-    if @reads.believes(testimony) { (old self).is_told(envelope, testimony) }
-  }
-
-  // It only gives a receipt for what's on its own disk, or passes on one from the owner.
-  claim every replica: Replica {
-    if result.reply is some(reply) and is_receipt(reply, replica) {
-      (replica.owner == @id and @disk.records.has(replica.record))
-        or is_owners_receipt(envelope, replica)
-    }
-  }
-
-  // A fallback keeps its copy and hint until the intended owner acknowledges them, and no longer.
-  claim every replica, _ in old @disk.hints {
-    @disk.hints.has(replica) == not is_owners_receipt(envelope, replica)
-  }
-
-  // It then passes the receipt on to the coordinator.
-  claim every replica, coordinator in old @disk.hints {
-    if is_owners_receipt(envelope, replica) {
-      result.reply == Envelope { from: @id, to: coordinator, message: :handed_over(replica) }
-    }
-  }
-
-  // Any node but an owner takes the copy that it's asked to hold, and says so.
-  claim if envelope.message is :hold(replica) {
-    owners = @layout.owners(replica.record.object)
-    if owners.has(replica.owner) and not owners.has(@id) {
-      @disk.hints.get(replica) == envelope.from
-        and result.reply == Envelope { from: @id, to: envelope.from, message: :held(replica) }
-    }
-  }
-
-  claim if result.reply is some(reply) and reply.message is :held(replica) {
-    @disk.hints.has(replica)
-  }
-
-  claim if result.confirmed is some(record) { @status(record) == :confirmed }
-
-  // A confirmation is announced once, by the very receipt that makes the majority.
-  claim every record: Record {
-    (result.confirmed == record)
-      == ((old self).status(record) == :provisional and @status(record) == :confirmed)
-  }
+  claim acts_as_owner(old self, self, envelope, result)
+  claim acts_as_coordinator(old self, self, envelope, result)
+  claim acts_as_fallback(old self, self, envelope, result)
+  claim acts_as_reader(old self, self, envelope, result)
+  claim replies_honestly(self, envelope, result)
 
   match envelope.message {
     :store(record) => @store(record, envelope.from)

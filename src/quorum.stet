@@ -4,6 +4,12 @@
 // started, one of the owners that answer the read has it, and says so.
 part of cluster
 
+// Says all that a finished history satisfies: it's right, it has this node's own treatments, and
+// the status table now calls all of it confirmed.
+pub spec fn Cluster.vouches_for(self, reader: NodeId, history: History) -> Bool {
+  @is_right(history) and shows_own(@starts, reader, history) and @has_listed(history)
+}
+
 // Says that a history has each record once, that a majority has stored each, and that it leaves out
 // none that a majority had stored when its read started.
 pub spec fn Cluster.is_right(self, history: History) -> Bool {
@@ -24,10 +30,6 @@ spec fn is_right(nodes: [Node], starts: [List<Node>], layout: Layout, history: H
 }
 
 // Says that a history lists all of its read's own treatments, and otherwise only what was answered.
-pub spec fn Cluster.shows_own(self, reader: NodeId, history: History) -> Bool {
-  shows_own(@starts, reader, history)
-}
-
 spec fn shows_own(starts: [List<Node>], reader: NodeId, history: History) -> Bool {
   every record: Record {
     history.records.has(record)
@@ -98,6 +100,41 @@ proof fn receipts_show_majority(
 ) {
   require every replica in receipts { is_stored(nodes, replica) }
   claim if has_majority(receipts, layout, record) { is_on_majority(nodes, layout, record) }
+}
+
+// If a node keeps its promises as a reader, and was told only the truth, its histories are right.
+proof fn follows_from_promises(
+  nodes: [Node],
+  starts: [List<Node>],
+  layout: Layout,
+  was: Node,
+  now: Node,
+  envelope: Envelope,
+  reaction: Reaction,
+  history: History,
+) {
+  require acts_as_reader(was, now, envelope, reaction), now.layout == layout
+  require any finished in reaction.finished { identical(finished, history) }
+  require every record: Record {
+    every is_brought: Bool {
+      if was.reads.marks(history.read, record, is_brought) {
+        is_well_marked(starts, layout, envelope.to, history.read, record, is_brought)
+      }
+    }
+  }
+
+  require every replica in now.disk.receipts { is_stored(nodes, replica) }
+  require every testimony: Testimony {
+    if was.is_told(envelope, testimony) { is_true(nodes, starts, testimony) }
+  }
+
+  claim is_right(nodes, starts, layout, history) and shows_own(starts, envelope.to, history)
+  claim every record in history.records { now.disk.listed.has(record) }
+
+  prove every record in history.brought { was.reads.marks(history.read, record, is_brought: true) }
+
+  follows_from_true_answers(nodes, starts, layout, now.disk.receipts, history)
+  follows_from_marks(nodes, starts, layout, envelope.to, history)
 }
 
 proof fn follows_from_true_answers(

@@ -183,7 +183,7 @@ fn Session.advance(edit self, deadline: Int) -> Bool {
 }
 
 fn Session.narrate(self, envelope: Envelope, reaction: Reaction) {
-  proved require every history in reaction.finished { @can_tell(envelope.to, history) }
+  proved require every history in reaction.finished { @cluster.vouches_for(envelope.to, history) }
 
   id = envelope.to
   if reaction.stored is some(record) { @say("owner {id} stores {record.reference}") }
@@ -207,16 +207,8 @@ fn Session.narrate(self, envelope: Envelope, reaction: Reaction) {
   for history in reaction.finished { @tell_history(id, history) }
 }
 
-// Says that a history is right and has this node's own treatments, and that the status table now
-// calls all of it confirmed.
-spec fn Session.can_tell(self, reader: NodeId, history: History) -> Bool {
-  @cluster.is_right(history)
-    and @cluster.shows_own(reader, history)
-    and @cluster.has_listed(history)
-}
-
 fn Session.tell_history(self, reader: NodeId, history: History) {
-  proved require @can_tell(reader, history)
+  proved require @cluster.vouches_for(reader, history)
 
   count = history.records.size.with_noun("treatment", "treatments")
   @say("node {reader} finishes {name_of(history.read)} ({count})")
