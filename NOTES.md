@@ -42,8 +42,8 @@
 - Half of the owners isn't a majority, so 4 owners need 3 receipts.
 
 ### Fallbacks
-- An owner is never a fallback for another owner, and a coordinator is never its own fallback. If no
-  other node can be one, as with `--nodes 3`, no hint is made, and the coordinator just retries the owners.
+- A coordinator is never its own fallback. If no other node can be one, as with `--nodes 3`, no hint is
+  made, and the coordinator just retries the owners.
 - A coordinator stays with a fallback that answers, even if that one can't reach the owner and another could.
 - Any number of fallbacks may hold one copy. One lost or late answer moves the coordinator on, and each
   fallback keeps its copy.
@@ -59,9 +59,9 @@
 - A node asks each owner, itself included, in the order of `place`. Fallbacks take no part. At every retry,
   even the first, it asks again those that haven't answered: after its other messages, and by read number.
 - Only an owner's first answer to that very read counts.
-- A read repairs only records that are provisional at its node. It prints a `repairs` line for each, even an
-  own treatment that no answer has, and no provisional line.
-- A read finishes as soon as its repairs are confirmed. Reads that finish together go by number.
+- A read prints a `repairs` line for each record that it repairs, even an own treatment that no answer has,
+  and no provisional line.
+- Reads that finish together go by number.
 - A history goes by reference, character by character, a prefix first. Runs of the digits 0 to 9, of any
   length, compare as numbers. Ties, such as T02 and T2, go as in `status`.
 - A read has no time limit. A crash ends the node's open reads for good, but their repairs go on after a
@@ -70,5 +70,5 @@
 ### The simulation
 - A message is lost if its link is cut, or its node is down, when it arrives. What a node sends to
   itself takes one tick, whatever the weather.
-- The tables look at every disk, even on a node that's down. Nothing is saved between runs.
+- The tables look at every disk, even on a node that's down.
 - A cluster or a storm has no limit but 2^56, so a huge one runs out of memory.

@@ -47,6 +47,21 @@ test "a cluster with more nodes than can be numbered is refused" with scenarios 
   })
 }
 
+const readme: [u8] = embed "../README.md"
+
+// Returns README.md's text from the first `start` up to the next `end`, without either.
+fn readme_between(start: Str, end: Str) -> Text {
+  after = readme.utf8_lossy().cut_text(start).1 else panic("README.md has lost its first run")
+  after.cut_text(end).0
+}
+
+test "the first run in README.md prints what it shows" with scenarios {
+  expect_story(
+    readme_between("tmp/main run - <<'END'\n", "END\n"),
+    readme_between("```text\n", "```"),
+  )
+}
+
 const outage: [u8] = embed "../examples/outage.txt"
 const outage_output: [u8] = embed "../examples/outage.out"
 
