@@ -489,8 +489,6 @@ fn Cluster.react(edit self, envelope: Envelope) -> Reaction {
     if reaction.reply is some(reply) and mentions(reply.message, record) {
       was_written(@nodes, record)
     }
-  } by {
-    prove mentions(envelope.message, record) or is_stored(@nodes, Replica { record, owner: now.id })
   }
 
   // The claim on `status` shows that a majority is behind a confirmation.
@@ -503,9 +501,6 @@ fn Cluster.retry_all(edit self) {
   claim every id in 0..@nodes.size { has_dispatched_retries(old self, self, id) }
 
   for id in 0..@nodes.size {
-    invariant only_retried(old self, self)
-    invariant every done in 0..id { has_dispatched_retries(old self, self, done) }
-
     spec so_far = self
     @retry(id)
     proof retries_join(old self, so_far, self, id)
